@@ -22,6 +22,8 @@ pub data Ray { origin: Point, dx: Offset, dy: Offset }
 // A distance along a ray, which is top / bottom of its steps.
 pub data Reach { top: Numerator, bottom: Denominator }
 
+pub const one_step = Reach { top: 1, bottom: 1 }
+
 pub fn Point.new(x: Coordinate, y: Coordinate) -> Point { Point { x, y } }
 
 // The ray that gets from one point to the other in one step.

@@ -1,0 +1,49 @@
+// The bowl, cut through its middle. The same outline is drawn on the page and stops the light.
+import ./geometry { Point, Segment }
+
+pub const radius = 130
+pub const height = 110
+pub const soup_radius = 120
+pub const soup_level = 90
+
+// The light and the camera always point here.
+pub const middle = Point(0, soup_level)
+
+// The outside of the right half, from the foot up to the rim.
+pub const outside: List<Point> = [
+  Point(50, 0),
+  Point(50, 9),
+  Point(71, 17),
+  Point(90, 29),
+  Point(106, 45),
+  Point(118, 64),
+  Point(126, 86),
+  Point(radius, height),
+]
+
+// The inside of the right half, from the soup's edge down.
+const under_soup: List<Point> = [
+  Point(soup_radius, soup_level),
+  Point(112, 67),
+  Point(101, 49),
+  Point(86, 35),
+  Point(68, 23),
+  Point(42, 15),
+]
+
+pub const outline: List<Point> = with_left_half(outside + [Point(123, height)] + under_soup)
+pub const soup_outline: List<Point> = with_left_half(under_soup)
+
+pub const edges: List<Segment> = List.filled_by(outline.size, i => Segment {
+  from: outline[i],
+  to: outline[(i + 1) % outline.size],
+})
+
+fn with_left_half(right_half: List<Point>) -> List<Point> {
+  right_half + right_half.reversed().map(point => Point(-point.x, point.y))
+}
+
+test "the edges go all the way round, with no gap" {
+  for i, edge in edges { expect edge.to == edges[(i + 1) % edges.size].from }
+  expect edges.map(edge => edge.from) == outline
+}

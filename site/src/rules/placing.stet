@@ -1,0 +1,99 @@
+// Moving the pieces. Each goes as near as it can to where it's asked, while staying in the room,
+// above the table and out of the dish.
+import ./bowl
+import ./geometry { Point, Ray, Segment }
+import ./scene { Card, Light, Piece, Scene, Shade }
+import ./vector { Vector }
+
+pub const room_radius = 600
+pub const room_height = 640
+
+// The light and the camera come no nearer than this to the middle of the soup.
+const working_distance = 240.0
+
+const camera_radius = 40
+const lowest_camera = 130
+const card_clearance = 6
+
+pub fn move(edit set: Scene, piece: Piece, to: Point) {
+  match piece {
+    :light => set.light = settled_light(Light { ..set.light, center: to })
+    :camera => set.camera = settled_camera(to)
+    :card(shade) => {
+      card = set.card(shade) else return
+      set.set_card(shade, settled_card(Card { ..card, center: to }))
+    }
+  }
+}
+
+pub fn resize_light(edit set: Scene, size: Int) {
+  allowed = size.clamp(scene.smallest_light, scene.largest_light)
+  set.light = settled_light(Light { ..set.light, size: allowed })
+}
+
+pub fn reshape_card(edit set: Scene, shade: Shade, tilt: Int, length: Int) {
+  card = set.card(shade) else return
+  reshaped = Card {
+    center: card.center,
+    tilt: tilt.clamp(-90, 90),
+    length: length.clamp(scene.shortest_card, scene.longest_card),
+  }
+
+  set.set_card(shade, settled_card(reshaped))
+}
+
+fn settled_light(light: Light) -> Light {
+  center = settle(light.center, at => Light { ..light, center: at }.face(), at => is_too_near(at))
+  Light { ..light, center }
+}
+
+fn settled_card(card: Card) -> Card {
+  center = settle(
+    card.center,
+    at => Card { ..card, center: at }.face(),
+    at => touches_dish(Card { ..card, center: at }.face()),
+  )
+  Card { ..card, center }
+}
+
+fn settled_camera(wanted: Point) -> Point {
+  corner = Vector(F64(camera_radius), F64(camera_radius))
+  start = Point(wanted.x, max(wanted.y, lowest_camera))
+  settle(start, at => vector.span(at, corner), at => is_too_near(at))
+}
+
+// Nudges a piece until it fits, so that it slides along the walls and rides over the dish. It goes
+// a millimeter at a time because the light turns as it moves, which changes the room that it needs.
+fn settle(wanted: Point, extent_at: fn(Point) -> Segment, is_in_dish: fn(Point) -> Bool) -> Point {
+  var at = Point(wanted.x.clamp(-room_radius, room_radius), wanted.y.clamp(0, room_height))
+  for _ in 0..room_radius + room_height {
+    Segment { from, to } = extent_at(at)
+    if min(from.y, to.y) <= 0 or is_in_dish(at) {
+      at.y += 1
+    } else if max(from.y, to.y) > room_height {
+      at.y -= 1
+    } else if min(from.x, to.x) < -room_radius {
+      at.x += 1
+    } else if max(from.x, to.x) > room_radius {
+      at.x -= 1
+    } else {
+      break
+    }
+  }
+
+  at
+}
+
+fn is_too_near(at: Point) -> Bool { Vector.between(at, bowl.middle).length() < working_distance }
+
+// Whether a card enters the box around the bowl. One that only passes through has to cross a side.
+fn touches_dish(face: Segment) -> Bool {
+  (right, top) = (bowl.radius + card_clearance, bowl.height + card_clearance)
+  [face.from, face.to].any(end => end.x.abs() <= right and end.y <= top)
+    or [-right, right].any(x => crosses(face, Segment { from: Point(x, 0), to: Point(x, top) }))
+}
+
+fn crosses(face: Segment, side: Segment) -> Bool {
+  Ray.between(face.from, face.to).reach_to(side) is some(reach)
+    and reach.is_within(geometry.one_step)
+}

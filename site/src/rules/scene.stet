@@ -1,0 +1,80 @@
+// What stands around the bowl: one light, a camera, and perhaps a card of each color.
+import ./bowl
+import ./geometry { Point, Segment }
+import ./vector { Vector }
+
+// The light is treated as this many equal points, spread along its face.
+pub const sample_count = 24
+
+pub const smallest_light = 40
+pub const largest_light = 500
+pub const shortest_card = 80
+pub const longest_card = 400
+
+const largest_lamp = 120
+
+pub type LightSize = Int where smallest_light <= it <= largest_light
+pub type CardLength = Int where shortest_card <= it <= longest_card
+
+// This is in degrees from upright, and a positive tilt leans the top to the right.
+pub type Tilt = Int where -90 <= it <= 90
+
+pub data Light { center: Point, size: LightSize }
+pub data Card { center: Point, tilt: Tilt = 0, length: CardLength }
+pub data Scene { light: Light, camera: Point, white_card: Card? = none, black_card: Card? = none }
+
+pub table Shade | label: Str {
+  white         | "White card"
+  black         | "Black card"
+}
+
+pub type Piece = light | camera | card(Shade)
+
+pub fn Light.face(self) -> Segment {
+  across = Vector.between(@center, bowl.middle).turned_left()
+  vector.span(@center, across.with_length(F64(@size) / 2.0))
+}
+
+pub fn Light.samples(self) -> List<Point> { vector.spread(@face(), sample_count) }
+
+// A lamp differs from a window only in its size.
+pub fn Light.is_lamp(self) -> Bool { @size <= largest_lamp }
+
+pub fn Card.face(self) -> Segment {
+  angle = F64(@tilt).to_radians()
+  vector.span(@center, Vector(angle.sin(), angle.cos()) * (F64(@length) / 2.0))
+}
+
+pub fn Scene.card(self, shade: Shade) -> Card? {
+  match shade {
+    :white => @white_card
+    :black => @black_card
+  }
+}
+
+pub fn Scene.set_card(edit self, shade: Shade, card: Card?) {
+  match shade {
+    :white => @white_card = card
+    :black => @black_card = card
+  }
+}
+
+// Returns none for a card that isn't on the set.
+pub fn Scene.position(self, piece: Piece) -> Point? {
+  match piece {
+    :light => @light.center
+    :camera => @camera
+    :card(shade) => @card(shade)?.center
+  }
+}
+
+test "a light that's straight overhead lies level" {
+  light = Light { center: Point(0, 400), size: 240 }
+  expect light.face() == Segment { from: Point(-120, 400), to: Point(120, 400) }
+  expect light.samples() == List.filled_by(24, i => Point(-115 + 10 * i, 400))
+}
+
+test "a card with a positive tilt leans to the right" {
+  card = Card { center: Point(300, 200), tilt: 30, length: 200 }
+  expect card.face() == Segment { from: Point(250, 113), to: Point(350, 287) }
+}
