@@ -63,6 +63,13 @@ pub spec fn comes_by(reach: Reach, at: Meeting) -> Bool {
   reach.top * at.per_step <= at.steps * reach.bottom
 }
 
+// The ray gets all the way to the limit without touching the segment.
+pub spec fn misses(ray: Ray, limit: Reach, segment: Segment) -> Bool {
+  every at: Meeting {
+    if meet_at(ray, segment, at) { limit.top * at.per_step < at.steps * limit.bottom }
+  }
+}
+
 // This is positive to the left of the ray's line, negative to its right, and zero on it.
 fn Ray.side(self, point: Point) -> Int { @dx * (point.y - @origin.y) - @dy * (point.x - @origin.x) }
 
@@ -89,6 +96,17 @@ pub fn Ray.reach_to(self, segment: Segment) -> Reach? {
   }
 
   @first_touch(segment)
+}
+
+// The same for a ray that stops at a limit.
+pub fn Ray.reach_within(self, limit: Reach, segment: Segment) -> Reach? {
+  claim if result is none { misses(self, limit, segment) }
+  claim if result is not none and @has_direction() { not misses(self, limit, segment) }
+  claim result is none or result == @reach_to(segment)
+
+  reach = try @reach_to(segment)
+  proof limit_decides(self, segment, reach, limit)
+  if reach.is_within(limit) { reach } else { none }
 }
 
 fn Ray.first_touch(self, segment: Segment) -> Reach? {

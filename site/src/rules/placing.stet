@@ -94,6 +94,5 @@ fn touches_dish(face: Segment) -> Bool {
 }
 
 fn crosses(face: Segment, side: Segment) -> Bool {
-  Ray.between(face.from, face.to).reach_to(side) is some(reach)
-    and reach.is_within(geometry.one_step)
+  Ray.between(face.from, face.to).reach_within(geometry.one_step, side) is not none
 }

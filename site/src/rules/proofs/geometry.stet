@@ -217,3 +217,32 @@ proof fn witness(ray: Ray, segment: Segment, reach: Reach, at: Meeting) {
   require at.steps == reach.top and at.per_step == reach.bottom and meet_at(ray, segment, at)
   claim meet_after(ray, segment, reach)
 }
+
+// Whether a ray misses a segment depends only on whether its first touch is past the limit.
+proof fn limit_decides(ray: Ray, segment: Segment, reach: Reach, limit: Reach) {
+  require ray.first_touch(segment) == reach
+  claim if not reach.is_within(limit) { misses(ray, limit, segment) }
+  claim if reach.is_within(limit) and ray.has_direction() { not misses(ray, limit, segment) }
+
+  if ray.has_direction() { no_meeting_is_made_up(ray, segment, reach) }
+  if not reach.is_within(limit) {
+    prove every at: Meeting {
+      if meet_at(ray, segment, at) { limit.top * at.per_step < at.steps * limit.bottom }
+    } by {
+      no_meeting_is_missed(ray, segment, at)
+      fractions_chain(limit, reach, at.steps, at.per_step)
+    }
+  }
+}
+
+// If first < second and second <= top / bottom, then first < top / bottom.
+pub proof fn fractions_chain(first: Reach, second: Reach, top: Int, bottom: Int) {
+  require bottom > 0 and not second.is_within(first) and second.top * bottom <= top * second.bottom
+  claim first.top * bottom < top * first.bottom
+
+  mul_monotonic(first.top * second.bottom + 1, second.top * first.bottom, bottom)
+  mul_monotonic(second.top * bottom, top * second.bottom, first.bottom)
+  if first.top * bottom >= top * first.bottom {
+    mul_monotonic(top * first.bottom, first.top * bottom, second.bottom)
+  }
+}

@@ -1,0 +1,63 @@
+// How much of the light a spot can see.
+import ./geometry { Point, Ray, one_step }
+import ./scene { sample_count }
+import ./tracer { Hit, Tracer, is_clear }
+import ./vector { Vector }
+
+// The light that leaves one sample for one spot, and whatever stops it on the way.
+pub data Beam { sample: Point, spot: Point, stop: Hit? }
+
+pub fn Beam.arrives(self) -> Bool { @stop is none }
+
+pub fn Beam.end(self) -> Vector {
+  Vector.along(Ray.between(@sample, @spot), @stop?.reach else one_step)
+}
+
+pub type Sight {
+  pub readonly beams: List<Beam>,
+  pub readonly visible: Int,
+  pub readonly blocked: Int,
+}
+  // Every spot's counts add up to the same total, and each is the count of the beams that it names.
+  claim @visible + @blocked == sample_count
+  claim @visible == @beams.count(beam => beam.arrives())
+  claim @blocked == @beams.count(beam => not beam.arrives())
+
+pub fn Sight.new(tracer: Tracer, spot: Point) -> Sight {
+  // There's one beam from each of the light's samples.
+  claim every i, beam in result.beams { beam.sample == tracer.samples[i] and beam.spot == spot }
+
+  // Light that arrives has touched neither the bowl nor a card.
+  claim every beam in result.beams {
+    if beam.arrives() {
+      is_clear(tracer.set, Ray.between(beam.sample, spot), one_step)
+    }
+  }
+
+  // Nothing else casts a shadow.
+  claim every beam in result.beams {
+    if not beam.arrives() and beam.sample != spot {
+      not is_clear(tracer.set, Ray.between(beam.sample, spot), one_step)
+    }
+  }
+
+  beams = tracer.samples.map(sample => Beam {
+    sample,
+    spot,
+    stop: tracer.first_hit(Ray.between(sample, spot), one_step),
+  })
+
+  visible = beams.count(beam => beam.arrives())
+  blocked = beams.count(beam => not beam.arrives())
+  Sight { beams, visible, blocked }
+}
+
+pub table Shading | label: Str {
+  lit             | "Full light"
+  soft_edge       | "Soft edge"
+  shadow          | "Full shadow"
+}
+
+pub fn Sight.shading(self) -> Shading {
+  if @blocked == 0 { :lit } else if @visible == 0 { :shadow } else { :soft_edge }
+}

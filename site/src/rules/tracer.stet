@@ -1,0 +1,68 @@
+// Follows rays through a scene, until the bowl or a card stops them.
+import ./bowl
+import ./geometry { Point, Ray, Reach, Segment, misses }
+import ./scene { Scene, Shade, sample_count }
+
+pub type Obstacle = bowl | card(Shade)
+pub data Hit { reach: Reach, obstacle: Obstacle }
+
+// The ray gets to the limit without touching the bowl or either card.
+pub spec fn is_clear(set: Scene, ray: Ray, limit: Reach) -> Bool {
+  (every edge in bowl.edges { misses(ray, limit, edge) })
+    and (if set.black_card is some(card) { misses(ray, limit, card.face()) })
+    and (if set.white_card is some(card) { misses(ray, limit, card.face()) })
+}
+
+// A scene, with the parts that every ray needs worked out once.
+pub type Tracer {
+  pub readonly set: Scene,
+  pub readonly samples: List<Point>,
+  white_face: Segment?,
+  black_face: Segment?,
+}
+  claim @samples == @set.light.samples() and @samples.size == sample_count
+  claim @white_face == @set.white_card.map(card => card.face())
+  claim @black_face == @set.black_card.map(card => card.face())
+
+pub fn Tracer.new(set: Scene) -> Tracer {
+  claim result.set == set
+
+  Tracer {
+    set,
+    samples: set.light.samples(),
+    white_face: set.white_card.map(card => card.face()),
+    black_face: set.black_card.map(card => card.face()),
+  }
+}
+
+// The nearest thing that the ray touches on its way to the limit.
+pub fn Tracer.first_hit(self, ray: Ray, limit: Reach) -> Hit? {
+  claim if result is none { is_clear(@set, ray, limit) }
+  claim if result is not none and ray.has_direction() { not is_clear(@set, ray, limit) }
+
+  var nearest = @first_card_hit(ray, limit)
+  for i, edge in bowl.edges {
+    invariant (nearest is none)
+      == (@first_card_hit(ray, limit) is none
+        and every passed in bowl.edges[..i] { ray.reach_within(limit, passed) is none })
+
+    nearest = nearer(nearest, hit(ray, limit, edge, :bowl))
+  }
+
+  nearest
+}
+
+// The same, as if the bowl weren't there.
+pub fn Tracer.first_card_hit(self, ray: Ray, limit: Reach) -> Hit? {
+  nearer(hit(ray, limit, @white_face, :card(:white)), hit(ray, limit, @black_face, :card(:black)))
+}
+
+fn hit(ray: Ray, limit: Reach, segment: Segment?, obstacle: Obstacle) -> Hit? {
+  Hit { reach: try ray.reach_within(limit, try segment), obstacle }
+}
+
+fn nearer(first: Hit?, second: Hit?) -> Hit? {
+  one = first else return second
+  other = second else return first
+  if one.reach.is_within(other.reach) { first } else { second }
+}
