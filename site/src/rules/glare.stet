@@ -1,0 +1,71 @@
+// Traces backward from the camera, off the soup, to find out what each spot of it mirrors.
+import ./bowl
+import ./geometry { Point, Ray, Reach, meet_after, one_step }
+import ./scene { Scene }
+import ./tracer { Hit, Tracer, is_clear }
+
+// A step is at least a millimeter, so this takes any ray out of the room.
+const out_of_room = Reach { top: 3000, bottom: 1 }
+
+pub type SoupX = Int where -bowl.soup_radius < it < bowl.soup_radius
+
+pub type Outcome =
+  | hidden(Hit)   // The camera can't see this spot.
+  | blocked(Hit)  // The spot mirrors the bowl or a card.
+  | glare(Reach)  // It mirrors the light.
+  | room          // It mirrors the dark room.
+
+pub type Reflection {
+  pub readonly spot: Point,
+  pub readonly view: Ray,
+  pub readonly bounce: Ray,
+  pub readonly outcome: Outcome,
+}
+
+pub fn Reflection.is_glare(self) -> Bool { @outcome is :glare(_) }
+pub fn Reflection.is_in_view(self) -> Bool { @outcome is not :hidden(_) }
+
+// By the law of reflection, a ray leaves a level mirror as if it had come straight from the
+// camera's image, which is as far below the mirror as the camera is above it.
+spec fn is_mirrored(camera: Point, ray: Ray) -> Bool {
+  image_y = 2 * bowl.soup_level - camera.y
+  ray.origin.y == bowl.soup_level
+    and ray.origin.x - ray.dx == camera.x
+    and ray.origin.y - ray.dy == image_y
+}
+
+// The camera sees where the ray starts, and the ray gets to the light, with nothing in the way.
+spec fn joins_camera_to_light(set: Scene, ray: Ray, reach: Reach) -> Bool {
+  is_clear(set, Ray.between(set.camera, ray.origin), one_step)
+    and meet_after(ray, set.light.face(), reach)
+    and is_clear(set, ray, reach)
+}
+
+pub fn Reflection.new(tracer: Tracer, x: SoupX) -> Reflection {
+  claim result.spot == Point(x, bowl.soup_level) and result.bounce.origin == result.spot
+  claim is_mirrored(tracer.set.camera, result.bounce)
+
+  // There's glare only where the mirrored ray joins the camera to the light.
+  claim if result.outcome is :glare(reach) {
+    joins_camera_to_light(tracer.set, result.bounce, reach)
+  }
+
+  // Nobody is told that a shot is safe when it would glare.
+  claim if result.bounce.has_direction()
+      and result.bounce.reach_to(tracer.set.light.face()) is some(reach)
+      and joins_camera_to_light(tracer.set, result.bounce, reach) {
+    result.is_glare()
+  }
+
+  spot = Point(x, bowl.soup_level)
+  view = Ray.between(tracer.set.camera, spot)
+  bounce = Ray { origin: spot, dx: view.dx, dy: -view.dy }
+  Reflection { spot, view, bounce, outcome: follow(tracer, view, bounce) }
+}
+
+fn follow(tracer: Tracer, view: Ray, bounce: Ray) -> Outcome {
+  if tracer.first_hit(view, one_step) is some(hit) { return :hidden(hit) }
+  to_light = bounce.reach_to(tracer.set.light.face())
+  if tracer.first_hit(bounce, to_light else out_of_room) is some(hit) { return :blocked(hit) }
+  if to_light is some(reach) { :glare(reach) } else { :room }
+}
