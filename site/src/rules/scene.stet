@@ -37,6 +37,13 @@ pub fn Light.face(self) -> Segment {
 
 pub fn Light.samples(self) -> List<Point> { vector.spread(@face(), sample_count) }
 
+// A light shines only forward.
+pub fn Light.faces(self, point: Point) -> Bool {
+  (point.x - @center.x) * (bowl.middle.x - @center.x)
+      + (point.y - @center.y) * (bowl.middle.y - @center.y)
+    > 0
+}
+
 // A lamp differs from a window only in its size.
 pub fn Light.is_lamp(self) -> Bool { @size <= largest_lamp }
 

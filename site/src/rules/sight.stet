@@ -1,5 +1,5 @@
 // How much of the light a spot can see.
-import ./geometry { Point, Ray, one_step }
+import ./geometry { Point, Ray, Reach, one_step }
 import ./scene { sample_count }
 import ./tracer { Hit, Tracer, is_clear }
 import ./vector { Vector }
@@ -34,22 +34,26 @@ pub fn Sight.new(tracer: Tracer, spot: Point) -> Sight {
     }
   }
 
-  // Nothing else casts a shadow.
+  // In front of the light, nothing else casts a shadow.
   claim every beam in result.beams {
-    if not beam.arrives() and beam.sample != spot {
+    if not beam.arrives() and beam.sample != spot and tracer.set.light.faces(spot) {
       not is_clear(tracer.set, Ray.between(beam.sample, spot), one_step)
     }
   }
 
-  beams = tracer.samples.map(sample => Beam {
-    sample,
-    spot,
-    stop: tracer.first_hit(Ray.between(sample, spot), one_step),
-  })
+  beams = tracer.samples.map(sample => Beam { sample, spot, stop: stop_of(tracer, sample, spot) })
 
   visible = beams.count(beam => beam.arrives())
   blocked = beams.count(beam => not beam.arrives())
   Sight { beams, visible, blocked }
+}
+
+fn stop_of(tracer: Tracer, sample: Point, spot: Point) -> Hit? {
+  if not tracer.set.light.faces(spot) {
+    return Hit { reach: Reach { top: 0, bottom: 1 }, obstacle: :back_of_light }
+  }
+
+  tracer.first_hit(Ray.between(sample, spot), one_step)
 }
 
 pub table Shading | label: Str {

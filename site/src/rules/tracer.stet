@@ -3,7 +3,7 @@ import ./bowl
 import ./geometry { Point, Ray, Reach, Segment, misses }
 import ./scene { Scene, Shade, sample_count }
 
-pub type Obstacle = bowl | card(Shade)
+pub type Obstacle = bowl | card(Shade) | back_of_light
 pub data Hit { reach: Reach, obstacle: Obstacle }
 
 // The ray gets to the limit without touching the bowl or either card.

@@ -1,0 +1,95 @@
+// How bright a surface is. The model is flat, so light fades with distance and not with its square.
+import ./bowl
+import ./geometry { Point, Ray, one_step }
+import ./scene { Card }
+import ./sight { Sight }
+import ./tracer { Tracer }
+import ./vector { Vector }
+
+const card_reflectance = 0.9
+const patches_per_side = 16
+
+// A patch stands this many millimeters off its card, or its own rays would touch the card.
+const patch_lift = 2.0
+
+pub data Surface { at: Point, facing: Vector = Vector(0.0, 1.0) }
+
+// Each is a share of what a meter would read at the soup, facing the light with nothing in the way.
+pub data Brightness { direct: F64, fill: F64 }
+
+pub fn Brightness.total(self) -> F64 { @direct + @fill }
+
+// A lit piece of the white card, which shines in its turn.
+pub data Patch { surface: Surface, width: F64, glow: F64 }
+
+pub type Meter {
+  pub readonly tracer: Tracer,
+  pub readonly patches: List<Patch>,
+  aim: Vector,
+  full_light: F64,
+}
+
+pub fn Meter.new(take tracer: Tracer) -> Meter {
+  aim = Vector.between(tracer.set.light.center, bowl.middle).with_length(1.0)
+  reference = Surface { at: bowl.middle, facing: aim * -1.0 }
+  full_light = tracer.samples.sum(at => transfer(Surface { at, facing: aim }, reference))
+  white_card = tracer.set.white_card
+  var meter = Meter { tracer, patches: [], aim, full_light }
+  if white_card is some(card) { meter.patches = meter.lit_patches(card) }
+  meter
+}
+
+// The sight has to be from the same point as the surface.
+pub fn Meter.brightness(self, surface: Surface, sight: Sight) -> Brightness {
+  seen = sight.beams.filter(beam => beam.arrives())
+  Brightness {
+    direct: seen.sum(beam => @share_from(beam.sample, surface)),
+    fill: @patches.sum(patch => @fill_from(patch, surface)),
+  }
+}
+
+pub fn Meter.read(self, surface: Surface) -> Brightness {
+  @brightness(surface, Sight(@tracer, surface.at))
+}
+
+pub fn Meter.fill_from(self, patch: Patch, surface: Surface) -> F64 {
+  share = transfer(patch.surface, surface, nearest: patch.width / 2.0)
+  if share == 0.0 { return 0.0 }
+  if @tracer.first_hit(Ray.between(patch.surface.at, surface.at), one_step) is not none {
+    return 0.0
+  }
+
+  // A matte surface spreads its light over a half circle, whose cosines add up to 2.
+  patch.glow / 2.0 * patch.width * share
+}
+
+fn Meter.share_from(self, sample: Point, surface: Surface) -> F64 {
+  transfer(Surface { at: sample, facing: @aim }, surface) / @full_light
+}
+
+fn Meter.lit_patches(self, card: Card) -> List<Patch> {
+  face = card.face()
+  front = Vector.between(face.from, face.to).turned_left().with_length(1.0)
+  width = F64(card.length) / F64(patches_per_side)
+  var patches = List<Patch>()
+  for facing in [front, front * -1.0] {
+    for middle in vector.spread(face, patches_per_side) {
+      surface = Surface { at: (Vector.to(middle) + facing * patch_lift).nearest_point(), facing }
+      glow = card_reflectance * @read(surface).direct
+      if glow > 0.0 { patches.push(Patch { surface, width, glow }) }
+    }
+  }
+
+  patches
+}
+
+// Light is weaker for leaving at a slant, for landing at a slant, and for going further.
+fn transfer(from: Surface, to: Surface, nearest: F64 = 1.0) -> F64 {
+  path = Vector.between(from.at, to.at)
+  direction = path.with_length(1.0)
+  leaving = max(direction.dot(from.facing), 0.0)
+  landing = max(-direction.dot(to.facing), 0.0)
+  leaving * landing / max(path.length(), nearest)
+}
+
+pub fn percent(share: F64) -> Int { (share * 100.0).round().to_int_clamped() }

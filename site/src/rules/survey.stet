@@ -1,0 +1,76 @@
+// Measures a whole scene, at a row of spots that runs along the table and over the soup.
+import ./bowl
+import ./geometry { Point }
+import ./glare { Reflection, SoupX }
+import ./meter { Brightness, Meter, Surface }
+import ./placing { room_radius }
+import ./scene { Scene }
+import ./sight { Shading, Sight }
+import ./tracer { Tracer }
+
+pub const spot_width = 5
+pub const spots: List<Point> = lay_out_spots()
+
+fn lay_out_spots() -> List<Point> {
+  var found = List<Point>()
+  for x in -room_radius..=room_radius by spot_width {
+    if x.abs() < bowl.soup_radius { found.push(Point(x, bowl.soup_level)) }
+    if x.abs() > bowl.radius { found.push(Point(x, 0)) }
+  }
+
+  found
+}
+
+// The position in `spots` of the one that's nearest to x.
+pub fn nearest_spot(x: Int) -> Int {
+  List.filled_by(spots.size, i => i).min_by(i => (spots[i].x - x).abs())
+    else panic("there are spots")
+}
+
+pub data Reading { spot: Point, sight: Sight, brightness: Brightness }
+
+pub fn Reading.is_on_soup(self) -> Bool { @spot.y == bowl.soup_level }
+
+pub type Survey {
+  pub readonly meter: Meter,
+  pub readonly readings: List<Reading>,
+  pub readonly reflections: List<Reflection>,
+}
+
+pub fn Survey.new(set: Scene) -> Survey {
+  meter = Meter(Tracer(set))
+  readings = spots.map(spot => {
+    sight = Sight(meter.tracer, spot)
+    brightness = meter.brightness(Surface { at: spot }, sight)
+    Reading { spot, sight, brightness }
+  })
+
+  reflections = spots.filter_map(spot => SoupX.of(spot.x)).map(x => Reflection(meter.tracer, x))
+  Survey { meter, readings, reflections }
+}
+
+// How many millimeters of the table have this shading.
+pub fn Survey.width_of(self, shading: Shading) -> Int {
+  spot_width
+    * @readings.count(reading => not reading.is_on_soup() and reading.sight.shading() == shading)
+}
+
+// How many millimeters of the soup glare.
+pub fn Survey.glare_width(self) -> Int { spot_width * @reflections.count(it => it.is_glare()) }
+
+// How many millimeters of the soup the camera sees.
+pub fn Survey.width_in_view(self) -> Int { spot_width * @reflections.count(it => it.is_in_view()) }
+
+pub fn Survey.soup_percent(self) -> Int { @average_percent(reading => reading.is_on_soup()) }
+
+// The average brightness of the chosen spots, or 0 if there are none.
+pub fn Survey.average_percent(self, is_chosen: fn(Reading) -> Bool) -> Int {
+  var total = 0.0, count = 0
+  for reading in @readings {
+    if not is_chosen(reading) { continue }
+    total += reading.brightness.total()
+    count += 1
+  }
+
+  if count == 0 { 0 } else { meter.percent(total / F64(count)) }
+}

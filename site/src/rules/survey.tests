@@ -1,0 +1,30 @@
+import ./scene { Light }
+
+fn overhead(size: scene.LightSize) -> Survey {
+  Survey(Scene { light: Light { center: Point(0, 440), size }, camera: Point(0, 440) })
+}
+
+test "the nearest spot is never on the rim or off the table" {
+  expect [-9999, 2, 122, 128, 9999].map(x => spots[nearest_spot(x)])
+    == [Point(-600, 0), Point(0, 90), Point(115, 90), Point(135, 0), Point(600, 0)]
+}
+
+test "the soft edge runs to where the light's far end clears the rim" {
+  // The line from (-120, 440) past (130, 110) lands at 213, so the spots from 135 to 210 are in it,
+  // on each side.
+  survey = overhead(250)
+  expect survey.width_of(:soft_edge) == 2 * 80
+  expect survey.width_of(:shadow) == 0
+}
+
+test "a small light leaves a full shadow" {
+  // The end samples are at -19 and 19, and their lines past the rim land at 180 and 167.
+  survey = overhead(40)
+  expect survey.width_of(:shadow) == 2 * 35
+  expect survey.width_of(:soft_edge) == 2 * 10
+}
+
+test "from the light's own height, the glare is half as wide as the light" {
+  expect overhead(250).glare_width() == 125
+  expect overhead(250).width_in_view() == 235
+}
