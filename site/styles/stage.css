@@ -1,0 +1,37 @@
+/* Lengths inside the drawing are the room's millimeters. */
+.stage { position: relative; overflow: hidden; border-radius: 0.75rem 0.75rem 0 0; background: var(--room); }
+.stage svg { position: relative; display: block; width: 100%; touch-action: none; user-select: none; }
+.stage text { fill: var(--chalk); font-size: 19px; text-anchor: middle; pointer-events: none; }
+
+.stage .table { fill: #4a3524; }
+.stage .tick { stroke: #a68b6c; stroke-width: 2; }
+.stage .scale { fill: #cdb596; font-size: 16px; }
+.stage .bowl { fill: #ece6da; }
+.stage .far-wall { fill: #ece6da; opacity: 0.2; }
+.stage .soup { fill: #d9542a; }
+.stage .vegetables { fill: #f29b45; }
+.stage .herb { fill: #5f8a3a; }
+
+.steam path { fill: none; stroke: white; stroke-width: 5; stroke-linecap: round; opacity: 0.09; }
+
+.grab-area { fill: transparent; }
+.housing { fill: #6f5f4b; stroke: #2a231b; stroke-width: 2; }
+.pane { fill: #fff8e1; }
+.camera-body { fill: #aeb6c2; }
+.lens { fill: #3b414c; stroke: #aeb6c2; stroke-width: 1.5; }
+.lens-rings { stroke: #77808e; stroke-width: 1.5; }
+.glass { fill: var(--sightline); }
+.board-white { fill: white; }
+.board-black { fill: #050505; stroke: #b9b2a6; stroke-width: 1.5; }
+
+.rays { pointer-events: none; }
+.rays polyline { fill: none; stroke-linejoin: round; }
+.beam { stroke: var(--direct); stroke-width: 1.6; opacity: 0.9; }
+.beam.stopped { stroke: var(--stopped); stroke-dasharray: 6 5; }
+.sample { fill: var(--direct); }
+.sample.stopped { fill: #55618a; }
+
+@media (max-width: 40rem) {
+  .stage text { font-size: 34px; }
+  .stage .scale { font-size: 28px; }
+}
