@@ -17,3 +17,4 @@ pub live measured = Survey(@set)
 pub live reading = @measured.readings[@probe]
 
 pub fn probe_near(x: Int) { @probe = nearest_spot(x) }
+pub fn arrange(set: Scene) { @set = set }

@@ -24,6 +24,16 @@
 .board-white { fill: white; }
 .board-black { fill: #050505; stroke: #b9b2a6; stroke-width: 1.5; }
 
+.movable, .handle { cursor: grab; outline: none; }
+.dragging, .dragging * { cursor: grabbing; }
+.movable:hover .grab-area { fill: rgb(255 255 255 / 0.06); }
+.movable:focus-visible .grab-area { stroke: var(--chalk); stroke-width: 3; stroke-dasharray: 8 6; }
+.knob { fill: var(--night); stroke: var(--chalk); stroke-width: 3; }
+.handle:hover .knob { fill: var(--direct); }
+.probe { cursor: ew-resize; }
+.probe .pin { fill: var(--chalk); stroke: var(--night); stroke-width: 2; }
+.probe .arrows { fill: none; stroke: var(--ink); stroke-width: 2.5; stroke-linecap: round; }
+
 .rays { pointer-events: none; }
 .rays polyline { fill: none; stroke-linejoin: round; }
 .beam { stroke: var(--direct); stroke-width: 1.6; opacity: 0.9; }

@@ -92,4 +92,4 @@ fn transfer(from: Surface, to: Surface, nearest: F64 = 1.0) -> F64 {
   leaving * landing / max(path.length(), nearest)
 }
 
-pub fn percent(share: F64) -> Int { (share * 100.0).round().to_int_clamped() }
+pub fn percent(share: F64) -> Int { vector.rounded(share * 100.0) }

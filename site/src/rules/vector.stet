@@ -28,6 +28,8 @@ pub fn Vector.nearest_point(self) -> Point {
   Point(@x.round().to_int_clamped(-1000, 1000), @y.round().to_int_clamped(-1000, 1000))
 }
 
+pub fn rounded(number: F64) -> Int { number.round().to_int_clamped() }
+
 // The segment that reaches from its center by `half` in each direction.
 pub fn span(center: Point, half: Vector) -> Segment {
   middle = Vector.to(center)

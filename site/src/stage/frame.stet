@@ -17,3 +17,9 @@ pub fn through(positions: [Vector]) -> Text {
 }
 
 pub fn through_points(points: [Point]) -> Text { through(points.map(point => Vector.to(point))) }
+
+// Where in the room the pointer is, for an event on a drawing that has the frame's width.
+pub fn locate(event: PointerEvent) -> Vector {
+  scale = width / event.width
+  Vector(left + event.x * scale, top - event.y * scale)
+}

@@ -1,28 +1,92 @@
-// The side view of the set.
-import ../rules/scene { Shade }
+// The side view of the set, where things are dragged.
+import ../rules/dragging { End, Grip }
+import ../rules/geometry { Point }
+import ../rules/scene { Piece, Shade }
+import ../rules/vector { Vector }
 import ../studio
+import ../wording
 import ./frame
+import ./gestures
 import ./props { Bowl, CameraProp, CardProp, LightProp, Table }
 import ./rays { Beams }
 
 pub view Stage() {
-  <div class="stage">
+  <div class="stage" class.dragging={gestures.is_dragging}>
     <svg
       id="stage"
       viewBox="{frame.left} {-frame.top} {frame.width} {frame.height}"
       role="group"
       aria-label="Side view of the set"
+      on.pointerdown={gestures.begin(event)}
+      on.pointermove={gestures.follow(event)}
+      on.pointerup={gestures.finish(event)}
+      on.pointercancel={gestures.cancel()}
     >
       <g transform="scale(1 -1)">
         <Table/>
         <Bowl/>
-        <LightProp light={studio.set.light}/>
-        <CameraProp at={studio.set.camera}/>
-        for shade in Shade.all {
-          if studio.set.card(shade) is some(card) { <CardProp card={card} shade={shade}/> }
-        }
+        <Probe spot={studio.reading.spot}/>
+        <Pieces/>
         <Beams sight={studio.reading.sight}/>
+        <Handles/>
       </g>
     </svg>
   </div>
+}
+
+view Probe(spot: Point) {
+  <g class="probe" transform="translate({spot.x} {spot.y})">
+    <path class="pin" d="M0 0 L-13 -19 A16 16 0 1 1 13 -19 Z"/>
+    <path class="arrows" d="M-4 -23 l-5 -5 l5 -5 M4 -23 l5 -5 l-5 -5"/>
+  </g>
+}
+
+view Pieces() {
+  <Movable piece={:light}><LightProp light={studio.set.light}/></Movable>
+  <Movable piece={:camera}><CameraProp at={studio.set.camera}/></Movable>
+  for shade in Shade.all {
+    card = studio.set.card(shade) else continue
+    <Movable piece={:card(shade)}><CardProp card={card} shade={shade}/></Movable>
+  }
+}
+
+view Movable(piece: Piece, children: view()) {
+  at = studio.set.position(piece) else return
+
+  <g
+    class="movable"
+    tabindex="0"
+    role="application"
+    aria-label={wording.name_of(piece, studio.set)}
+    aria-description="{wording.place_of(at)}. The arrow keys move it."
+    on.pointerdown={gestures.press(:body(piece))}
+    on.keydown={gestures.nudge(piece, event)}
+  >
+    children()
+  </g>
+}
+
+view Handles() {
+  light = studio.set.light
+
+  for end in End.all {
+    <Handle end={end.of(light.face())} center={light.center} grip={:light_end(end)}/>
+    for shade in Shade.all {
+      card = studio.set.card(shade) else continue
+      <Handle end={end.of(card.face())} center={card.center} grip={:card_end(shade, end)}/>
+    }
+  }
+}
+
+// The area to grab lies mostly past the end, so that a small lamp can still be picked up by its
+// middle.
+view Handle(end: Point, center: Point, grip: Grip) {
+  <g
+    class="handle"
+    transform="translate({end.x} {end.y}) rotate({Vector.between(center, end).degrees()})"
+    on.pointerdown={gestures.press(grip)}
+  >
+    <circle class="grab-area" cx="20" r="32"/>
+    <circle class="knob" cx="7" r="9"/>
+  </g>
 }

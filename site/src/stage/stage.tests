@@ -1,4 +1,5 @@
 import test_tabs { css, open_tab }
+import ../steps { drag, place, point }
 
 with test_tabs
 
@@ -9,4 +10,52 @@ test "each beam is drawn to the spot, or else stops at the bowl" {
   // The line from the spot at x = 320 past the rim meets the window 40 mm above its middle.
   expect tab.count(css(".beam.stopped")) == 15
   expect tab.count(css(`.beam[points$=" 320.0,0.0"]`)) == 9
+}
+
+test "a piece moves as far as the pointer does, and stays when it's let go" {
+  tab = open_tab("/")
+  drag(tab, (-340, 335), (-240, 435))
+  point(tab, (0, 600))
+  expect place(tab, "Window") == "23 cm left, 43 cm up"
+}
+
+test "pressing the table moves the spot there" {
+  tab = open_tab("/")
+  drag(tab, (200, -20), (-200, -20))
+  expect tab.count(css(`.beam[points$=" -200.0,0.0"]`)) == 24
+}
+
+test "shrinking the window by its end makes a lamp of it" {
+  tab = open_tab("/")
+  drag(tab, (-238, 457), (-320, 345))
+  expect place(tab, "Lamp") == "33 cm left, 33 cm up"
+}
+
+test "Escape puts back what's being dragged, and ends the drag" {
+  tab = open_tab("/")
+  point(tab, (-330, 330))
+  tab.pointer_down()
+  point(tab, (0, 500))
+  expect place(tab, "Window") == "0 cm right, 50 cm up"
+  tab.press("escape")
+  point(tab, (100, 500))
+  expect place(tab, "Window") == "33 cm left, 33 cm up"
+}
+
+test "a second finger doesn't take over a drag, or end it" {
+  tab = open_tab("/")
+  tab.finger_down(css("#stage"), -330.0, -330.0)
+  tab.finger_down(css("#stage"), 200.0, 20.0, finger: 2)
+  tab.finger_move(css("#stage"), 250.0, 20.0, finger: 2)
+  tab.finger_up(finger: 2)
+  tab.finger_move(css("#stage"), -130.0, -430.0)
+  tab.finger_up()
+  expect place(tab, "Window") == "13 cm left, 43 cm up"
+}
+
+test "the arrow keys move the piece that has the focus" {
+  tab = open_tab("/")
+  tab.press_in("Window", "up")
+  tab.press_in("Window", "shift+right")
+  expect place(tab, "Window") == "28 cm left, 34 cm up"
 }

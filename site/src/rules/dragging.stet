@@ -1,0 +1,48 @@
+// What it does to a scene to take hold of something and pull.
+import ./geometry { Point }
+import ./placing
+import ./scene { Piece, Scene, Shade }
+import ./vector { Vector, rounded }
+
+pub type End = first | second
+
+// A piece is moved by its body, and resized or tilted by one of its ends.
+pub type Grip = body(Piece) | light_end(End) | card_end(Shade, End)
+
+// A drag always starts again from the scene that it began with, so rounding doesn't build up.
+pub fn pulled(start: Scene, grip: Grip, pull: Vector) -> Scene {
+  var set = start
+  match grip {
+    :body(piece) => if set.position(piece) is some(at) {
+      placing.move(edit set, piece, (Vector.to(at) + pull).nearest_point())
+    }
+    :light_end(end) => stretch_light(edit set, end, pull)
+    :card_end(shade, end) => swing_card(edit set, shade, end, pull)
+  }
+
+  set
+}
+
+pub fn End.of(self, face: geometry.Segment) -> Point {
+  if self == :first { face.from } else { face.to }
+}
+
+// The light grows from its middle, so both ends move.
+fn stretch_light(edit set: Scene, end: End, pull: Vector) {
+  outward = Vector.between(set.light.center, end.of(set.light.face())).with_length(1.0)
+  placing.resize_light(edit set, set.light.size + rounded(2.0 * pull.dot(outward)))
+}
+
+// A card swings on its other end, so one that stands on the table can be leaned without lifting it.
+fn swing_card(edit set: Scene, shade: Shade, end: End, pull: Vector) {
+  card = set.card(shade) else return
+  half = Vector.between(card.center, end.of(card.face()))
+  pivot = Vector.to(card.center) - half
+  arm = half * 2.0 + pull
+  length = rounded(arm.length()).clamp(scene.shortest_card, scene.longest_card)
+
+  // A card looks the same after half a turn, which brings any angle between -90 and 90.
+  tilt = (180 - rounded(arm.degrees())).floor_mod(180) - 90
+  set.set_card(shade, scene.Card { center: card.center, tilt, length })
+  placing.move(edit set, :card(shade), (pivot + arm.with_length(F64(length) / 2.0)).nearest_point())
+}

@@ -1,0 +1,22 @@
+// How the page names and measures things.
+import ./rules/geometry { Point }
+import ./rules/scene { Piece, Scene }
+
+pub fn centimeters(millimeters: Int) -> Text {
+  "{(F64(millimeters) / 10.0).to_fixed(if millimeters % 10 == 0 { 0 } else { 1 })} cm"
+}
+
+expect [0, 5, 120, 125].map(centimeters) == ["0 cm", "0.5 cm", "12 cm", "12.5 cm"]
+
+pub fn name_of(piece: Piece, set: Scene) -> Text {
+  match piece {
+    :light => if set.light.is_lamp() { "Lamp" } else { "Window" }
+    :camera => "Camera"
+    :card(shade) => shade.label
+  }
+}
+
+pub fn place_of(at: Point) -> Text {
+  side = if at.x < 0 { "left" } else { "right" }
+  "{centimeters(at.x.abs())} {side}, {centimeters(at.y)} up"
+}
