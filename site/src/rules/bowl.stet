@@ -1,4 +1,4 @@
-// The bowl, cut through its middle. The same outline is drawn on the page and stops the light.
+// The bowl, cut through its middle.
 import ./geometry { Point, Segment }
 
 pub const radius = 130
@@ -31,8 +31,15 @@ const under_soup: List<Point> = [
   Point(42, 15),
 ]
 
-pub const outline: List<Point> = with_left_half(outside + [Point(123, height)] + under_soup)
+const inner_rim = Point(123, height)
+
+pub const china_outline: List<Point> = with_left_half(outside + [inner_rim] + under_soup)
 pub const soup_outline: List<Point> = with_left_half(under_soup)
+
+// The bowl and its soup stop light as one solid. Its top is a millimeter under the soup's surface,
+// so that a ray to a spot on that surface doesn't count as touching it.
+pub const outline: List<Point> =
+  with_left_half(outside + [inner_rim, Point(soup_radius, soup_level - 1)])
 
 pub const edges: List<Segment> = List.filled_by(outline.size, i => Segment {
   from: outline[i],

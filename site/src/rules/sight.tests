@@ -59,3 +59,7 @@ test "a spot behind the light sees none of it" {
   expect counts(low, Point(-450, 0)) == (0, 24, :shadow)
   expect counts(low, Point(-350, 0)) == (24, 0, :lit)
 }
+
+test "the soup stops a beam at its surface" {
+  expect Sight(Tracer(overhead), Point(60, 0)).beams.all(beam => beam.end().y.is_near(89.0, 1e-9))
+}

@@ -36,7 +36,7 @@ pub view Bowl() {
       d="M-28 72 q12 12 26 2 q-12 -12 -26 -2 M70 70 q6 11 20 7 q-6 -11 -20 -7 M24 40 q12 4 18 -7 q-12 -4 -18 7"
     />
   </g>
-  <polygon class="bowl" points={frame.through_points(bowl.outline)}/>
+  <polygon class="bowl" points={frame.through_points(bowl.china_outline)}/>
 }
 
 // Puts a drawing that faces along the x axis at a point, facing the bowl.
