@@ -1,5 +1,6 @@
 /* Lengths inside the drawing are the room's millimeters. */
 .stage { position: relative; overflow: hidden; border-radius: 0.75rem 0.75rem 0 0; background: var(--room); }
+.stage canvas { position: absolute; inset: 0; width: 100%; height: 100%; }
 .stage svg { position: relative; display: block; width: 100%; touch-action: none; user-select: none; }
 .stage text { fill: var(--chalk); font-size: 19px; text-anchor: middle; pointer-events: none; }
 

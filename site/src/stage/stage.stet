@@ -7,11 +7,13 @@ import ../studio
 import ../wording
 import ./frame
 import ./gestures
+import ./glow { Glow }
 import ./props { Bowl, CameraProp, CardProp, LightProp, Table }
 import ./rays { Beams }
 
 pub view Stage() {
   <div class="stage" class.dragging={gestures.is_dragging}>
+    <Glow meter={studio.measured.meter}/>
     <svg
       id="stage"
       viewBox="{frame.left} {-frame.top} {frame.width} {frame.height}"

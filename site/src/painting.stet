@@ -1,0 +1,31 @@
+// What the two canvases share.
+import browser
+import ./rules/vector { Vector }
+
+pub type Pen = CanvasRenderingContext2D
+
+// Returns a fresh pen for the canvas, which is wiped.
+pub fn blank(canvas: HTMLCanvasElement) -> Pen? {
+  pen = try canvas.get_context("2d")
+  pen.reset()
+  pen
+}
+
+pub fn add_polygon(pen: Pen, corners: [Vector]) {
+  for i, at in corners {
+    if i == 0 { pen.move_to(at.x, at.y) } else { pen.line_to(at.x, at.y) }
+  }
+
+  pen.close_path()
+}
+
+// Covers the whole canvas with the pen's fill.
+pub fn flood(pen: Pen, blend: GlobalCompositeOperation) {
+  pen.global_composite_operation = blend
+  pen.fill_rect(-3000, -3000, 6000, 6000)
+  pen.global_composite_operation = :source_over
+}
+
+// The opacity for each of several layers. A canvas has 255 levels, so this rounds up, or the layers
+// would add up to less than solid.
+pub fn share_of(layers: Int) -> F64 { F64(255.ceil_div(layers)) / 255.0 }

@@ -1,0 +1,81 @@
+// The light in the air, behind the drawing. Each sample of the light casts a faint hard shadow, and
+// the soft one is just what they add up to.
+import browser
+import ../painting { Pen }
+import ../rules/bowl
+import ../rules/geometry { Point }
+import ../rules/meter { Meter }
+import ../rules/scene { Scene }
+import ../rules/shadows
+import ../rules/vector { Vector }
+import ./frame
+
+pub view Glow(meter: Meter) {
+  task repaint {
+    restart on meter.tracer.set
+
+    await next_draw()
+    paint_direct(document.element("canvas#direct-glow"), meter)
+    paint_fill(document.element("canvas#fill-glow"), meter)
+  }
+
+  <canvas id="direct-glow" width="1240" height="716" aria-hidden="true"></canvas>
+  <canvas id="fill-glow" width="620" height="358" aria-hidden="true"></canvas>
+}
+
+fn paint_direct(canvas: HTMLCanvasElement, meter: Meter) {
+  pen = room_pen(canvas) else return
+  center = meter.tracer.set.light.center
+  add_shadows(pen, meter.tracer.samples, meter.tracer.set)
+  pen.translate(center.x, center.y)
+  pen.rotate(Vector.between(center, bowl.middle).degrees().to_radians())
+
+  // The light shines only forward.
+  pen.begin_path()
+  pen.rect(0, -3000, 3000, 6000)
+  pen.clip()
+  pen.scale(1.0, 0.62)
+  beam = pen.create_radial_gradient(0, 0, 0, 620, 0, 900)
+  for (offset, opacity) in [(0.0, 0.8), (0.2, 0.5), (0.5, 0.28), (1.0, 0.05)] {
+    beam.add_color_stop(offset, "rgb(255 214 150 / {opacity})")
+  }
+
+  pen.fill_style = beam
+  painting.flood(pen, :source_out)
+}
+
+fn paint_fill(canvas: HTMLCanvasElement, meter: Meter) {
+  pen = room_pen(canvas) else return
+  card = meter.tracer.set.white_card else return
+  strength = meter.patches.sum(patch => patch.glow * patch.width) / F64(card.length)
+  add_shadows(pen, meter.patches.map(patch => patch.surface.at), meter.tracer.set)
+  pen.translate(card.center.x, card.center.y)
+  halo = pen.create_radial_gradient(0, 0, 0, 0, 0, 220 + card.length)
+  for (offset, opacity) in [(0.0, 0.7), (0.4, 0.3), (1.0, 0.0)] {
+    halo.add_color_stop(offset, "rgb(225 255 240 / {(opacity * strength).to_fixed(3)})")
+  }
+
+  pen.fill_style = halo
+  painting.flood(pen, :source_out)
+}
+
+// Leaves each pixel as opaque as the share of the sources that it can't see.
+fn add_shadows(pen: Pen, sources: [Point], set: Scene) {
+  pen.save()
+  pen.global_composite_operation = :lighter
+  for source in sources {
+    pen.global_alpha = painting.share_of(sources.size)
+    pen.begin_path()
+    for shape in shadows.cast_from(source, set) { painting.add_polygon(pen, shape) }
+    pen.fill()
+  }
+
+  pen.restore()
+}
+
+fn room_pen(canvas: HTMLCanvasElement) -> Pen? {
+  pen = try painting.blank(canvas)
+  scale = F64(canvas.width) / frame.width
+  pen.set_transform(scale, 0.0, 0.0, -scale, -frame.left * scale, frame.top * scale)
+  pen
+}
