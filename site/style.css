@@ -1,6 +1,7 @@
 @import "stet/look";
 @import "./styles/layout.css";
 @import "./styles/stage.css";
+@import "./styles/panels.css";
 
 @palette { color: #b8431f; gray: warm }
 
@@ -16,7 +17,7 @@
 
   /* Each kind of ray keeps its color everywhere on the page. */
   --direct: #ffcb5c;
-  --stopped: #8794b8;
+  --stopped: #aab8e6;
   --fill: #8fe3c0;
   --sightline: #7cc8ff;
   --glare: #ff9ad5;

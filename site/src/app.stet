@@ -1,11 +1,21 @@
+import ./panels/controls { Controls }
+import ./panels/readouts { SetPanel, SpotPanel }
 import ./stage/gestures
 import ./stage/stage { Stage }
+import ./stage/strip { Strip }
+import ./studio
 
 view Page() {
   <main class="spread" on.keydown.escape={gestures.cancel()}>
     <article class="recipe light"><h1>"Lighting a Bowl of Soup"</h1></article>
     <div class="set dark">
       <Stage/>
+      <Strip readings={studio.measured.readings} probed={studio.reading}/>
+      <Controls/>
     </div>
+    <aside class="instruments dark">
+      <SpotPanel reading={studio.reading}/>
+      <SetPanel survey={studio.measured}/>
+    </aside>
   </main>
 }

@@ -14,3 +14,6 @@ pub fn place(tab: BrowserTab, piece: Str) -> Text {
   description = tab.attribute(piece, "aria-description") else panic("a piece says where it is")
   description.cut_text(". ").0
 }
+
+// The text of whatever a selector matches.
+pub fn shown(tab: BrowserTab, selector: Str) -> Text { tab.texts(css(selector)).join(" | ") }

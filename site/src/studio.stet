@@ -1,13 +1,12 @@
 // The set as it stands now, and the spot that's being measured.
 import ./rules/geometry { Point }
-import ./rules/scene { Card, Light, Scene }
+import ./rules/placing
+import ./rules/scene { Light, Scene, Shade }
 import ./rules/survey { Survey, nearest_spot }
 
 pub var set = Scene {
   light: Light { center: Point(-330, 330), size: 300 },
   camera: Point(330, 420),
-  white_card: Card { center: Point(450, 121), length: 240 },
-  black_card: Card { center: Point(60, 540), tilt: 70, length: 140 },
 }
 
 // This is a position in the survey's spots.
@@ -18,3 +17,8 @@ pub live reading = @measured.readings[@probe]
 
 pub fn probe_near(x: Int) { @probe = nearest_spot(x) }
 pub fn arrange(set: Scene) { @set = set }
+pub fn resize_light(size: Int) { placing.resize_light(edit @set, size) }
+
+pub fn reshape_card(shade: Shade, tilt: Int, length: Int) {
+  placing.reshape_card(edit @set, shade, tilt, length)
+}

@@ -16,7 +16,9 @@ pub fn name_of(piece: Piece, set: Scene) -> Text {
   }
 }
 
-pub fn place_of(at: Point) -> Text {
-  side = if at.x < 0 { "left" } else { "right" }
-  "{centimeters(at.x.abs())} {side}, {centimeters(at.y)} up"
+pub fn side_of(x: Int) -> Text {
+  if x == 0 { return "center" }
+  "{centimeters(x.abs())} {if x < 0 { "left" } else { "right" }}"
 }
+
+pub fn place_of(at: Point) -> Text { "{side_of(at.x)}, {centimeters(at.y)} up" }

@@ -49,10 +49,16 @@ pub fn Survey.new(set: Scene) -> Survey {
   Survey { meter, readings, reflections }
 }
 
-// How many millimeters of the table have this shading.
+// How many millimeters of the table have this shading. What's behind the light is dark, but it
+// isn't in anything's shadow.
 pub fn Survey.width_of(self, shading: Shading) -> Int {
-  spot_width
-    * @readings.count(reading => not reading.is_on_soup() and reading.sight.shading() == shading)
+  spot_width * @readings.count(reading => @is_table_with(shading, reading))
+}
+
+pub fn Survey.is_table_with(self, shading: Shading, reading: Reading) -> Bool {
+  not reading.is_on_soup()
+    and reading.sight.shading() == shading
+    and @meter.tracer.set.light.faces(reading.spot)
 }
 
 // How many millimeters of the soup glare.

@@ -28,3 +28,9 @@ test "from the light's own height, the glare is half as wide as the light" {
   expect overhead(250).glare_width() == 125
   expect overhead(250).width_in_view() == 235
 }
+
+test "the table behind the light isn't counted as shadow" {
+  // A lamp that's under the rim's height shades all 94 spots from 135 to 600.
+  low = Scene { light: Light { center: Point(-400, 90), size: 40 }, camera: Point(0, 440) }
+  expect Survey(low).width_of(:shadow) == 470
+}

@@ -36,7 +36,7 @@ fn paint_direct(canvas: HTMLCanvasElement, meter: Meter) {
   pen.clip()
   pen.scale(1.0, 0.62)
   beam = pen.create_radial_gradient(0, 0, 0, 620, 0, 900)
-  for (offset, opacity) in [(0.0, 0.8), (0.2, 0.5), (0.5, 0.28), (1.0, 0.05)] {
+  for (offset, opacity) in [(0.0, 0.55), (0.2, 0.38), (0.55, 0.25), (1.0, 0.03)] {
     beam.add_color_stop(offset, "rgb(255 214 150 / {opacity})")
   }
 

@@ -36,7 +36,7 @@ test "Escape puts back what's being dragged, and ends the drag" {
   point(tab, (-330, 330))
   tab.pointer_down()
   point(tab, (0, 500))
-  expect place(tab, "Window") == "0 cm right, 50 cm up"
+  expect place(tab, "Window") == "center, 50 cm up"
   tab.press("escape")
   point(tab, (100, 500))
   expect place(tab, "Window") == "33 cm left, 33 cm up"

@@ -1,0 +1,41 @@
+// The figures beside the stage.
+import ../rules/scene { sample_count }
+import ../rules/survey { Reading, Survey }
+import ../wording { centimeters }
+
+pub view SpotPanel(reading: Reading) {
+  sight = reading.sight
+
+  <section class="panel">
+    <header>
+      <h2>"What the spot sees"</h2>
+      <span id="shading">{sight.shading().label}</span>
+    </header>
+    <div class="pips" aria-hidden="true">
+      for i, beam in sight.beams key i { <span class.stopped={not beam.arrives()}></span> }
+    </div>
+    <p id="tally">
+      <b class="visible">"{sight.visible}"</b>
+      " visible + "
+      <b class="blocked">"{sight.blocked}"</b>
+      " blocked = "
+      <b>"{sample_count}"</b>
+    </p>
+  </section>
+}
+
+pub view SetPanel(survey: Survey) {
+  <section class="panel">
+    <h2>"Across the set"</h2>
+    <dl class="figures">
+      <div>
+        <dt>"Full shadow"</dt><dd id="full-shadow">{centimeters(survey.width_of(:shadow))}</dd>
+      </div>
+      <div>
+        <dt>"Soft edge"</dt><dd id="soft-edge">{centimeters(survey.width_of(:soft_edge))}</dd>
+      </div>
+      <div><dt>"Light on the soup"</dt><dd id="soup-light">"{survey.soup_percent()}%"</dd></div>
+      <div><dt>"Glare on the soup"</dt><dd id="glare">{centimeters(survey.glare_width())}</dd></div>
+    </dl>
+  </section>
+}

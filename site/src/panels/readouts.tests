@@ -1,0 +1,49 @@
+import test_tabs { BrowserTab, css, open_tab }
+import ../steps { drag, shown }
+
+with test_tabs
+
+// This puts the samples at x = -115, -105 and so on up to 115, all 440 above the table.
+fn light_from_overhead() -> BrowserTab {
+  tab = open_tab("/")
+  drag(tab, (-330, 330), (0, 440))
+  tab.type("Size of the light", "240")
+  tab
+}
+
+test "the tally follows the spot out of the shadow" {
+  tab = light_from_overhead()
+
+  // The line from x = 150 past the rim at (130, 110) reaches the light at x = 70.
+  drag(tab, (320, -20), (150, -20))
+  expect shown(tab, "#shading, #tally") == "Soft edge | 5 visible + 19 blocked = 24"
+  expect tab.count(css(".pips .stopped")) == 19
+  drag(tab, (150, -20), (300, -20))
+  expect shown(tab, "#shading, #tally") == "Full light | 24 visible + 0 blocked = 24"
+}
+
+test "a smaller light trades soft edge for full shadow" {
+  tab = light_from_overhead()
+
+  // On each side, the last sample just grazes the rim from 135, and the first clears it after 210.
+  expect shown(tab, "#full-shadow, #soft-edge") == "1 cm | 15 cm"
+  tab.type("Size of the light", "40")
+
+  // The soup's average is 350 / hypot(350, 117) of the reading at its middle.
+  expect shown(tab, ".figures dd") == "7 cm | 2 cm | 95% | 0 cm"
+}
+
+test "the strip shows each spot's brightness under it" {
+  tab = light_from_overhead()
+  tab.type("Size of the light", "40")
+  tab.point_at(css("#strip"), 330.0, 30.0)
+  tab.pointer_down()
+  tab.pointer_up()
+  tab.point_at(css("#strip"), 0.0, 30.0)
+
+  // The path is 550 long against the meter's 350, and both of its cosines are 0.8.
+  expect shown(tab, ".cursor text") == "41%"
+  expect tab.attribute(css(`.band [x="327.5"]`), "fill") == "hsl(38 45% 63%)"
+  expect tab.attribute(css(`.band [x="147.5"]`), "fill") == "hsl(38 45% 3%)"
+  expect tab.count(css(`.area-direct[points*=" 330.0,-53.0 "][points*=" 0.0,-130.0 "]`)) == 1
+}

@@ -1,0 +1,97 @@
+// The brightness strip. It lines up with the stage, so each of its cells is right under its own
+// spot.
+import ../rules/bowl
+import ../rules/meter { percent }
+import ../rules/survey { Reading, spot_width }
+import ../rules/vector { Vector, rounded }
+import ../studio
+import ./frame
+
+const graph_height = 130.0
+const band_height = 56
+
+pub view Strip(readings: [Reading], probed: Reading) {
+  var is_held = false
+
+  // The graph shrinks to fit a spot that's brighter than 100%.
+  live scale = graph_height / max(readings.map(it => it.brightness.total()).max() else 1.0, 1.0)
+
+  fn probe_at(event: PointerEvent) {
+    if @is_held { studio.probe_near(rounded(frame.locate(event).x)) }
+  }
+
+  <figure class="strip">
+    <svg
+      id="strip"
+      viewBox="{frame.left} -170 {frame.width} 232"
+      role="img"
+      aria-label="Brightness along the table and the soup"
+      on.pointerdown={
+        @is_held = event.button == 0
+        probe_at(event)
+      }
+      on.pointermove={probe_at(event)}
+      on.pointerup={@is_held = false}
+      on.pointercancel={@is_held = false}
+    >
+      <rect
+        class="soup-zone"
+        x={-bowl.soup_radius}
+        y="-170"
+        width={2 * bowl.soup_radius}
+        height="170"
+      />
+      <text class="note" y="-142">"soup"</text>
+      for level in [50, 100] {
+        y = -@scale * F64(level) / 100.0
+        <line class="level" x1="-600" x2="600" y1={y} y2={y}/>
+        <text class="note level-name" x="-600" y={y - 6.0}>"{level}%"</text>
+      }
+      <polygon class="area-fill" points={area(readings, @scale, it => it.brightness.total())}/>
+      <polygon class="area-direct" points={area(readings, @scale, it => it.brightness.direct)}/>
+      <Band readings={readings}/>
+      <Cursor reading={probed} scale={@scale}/>
+    </svg>
+    <figcaption>
+      <strong>"Brightness strip"</strong>
+      <span class="key key-direct">"direct light"</span>
+      <span class="key key-fill">"fill from the white card"</span>
+      <span>"100% is a meter at the soup, facing the light."</span>
+    </figcaption>
+  </figure>
+}
+
+view Band(readings: [Reading]) {
+  <g class="band">
+    for i, reading in readings key i {
+      <rect
+        x={F64(reading.spot.x) - F64(spot_width) / 2.0}
+        y="6"
+        width={spot_width}
+        height={band_height}
+        fill="hsl(38 45% {lightness(reading)}%)"
+      />
+    }
+  </g>
+}
+
+view Cursor(reading: Reading, scale: F64) {
+  x = reading.spot.x
+  y = -scale * reading.brightness.total()
+
+  <g class="cursor">
+    <line x1={x} x2={x} y1={y} y2={band_height + 6}/>
+    <circle cx={x} cy={y} r="6"/>
+    <text x={x.clamp(-570, 570)} y={y - 13.0}>"{percent(reading.brightness.total())}%"</text>
+  </g>
+}
+
+fn area(readings: [Reading], scale: F64, share_of: fn(Reading) -> F64) -> Text {
+  top = readings.map(reading => Vector(F64(reading.spot.x), -scale * share_of(reading)))
+  "-600,0 {frame.through(top)} 600,0"
+}
+
+// The eye is most sensitive in the dark, so a square root looks about right.
+fn lightness(reading: Reading) -> Int {
+  rounded(3.0 + 94.0 * min(reading.brightness.total(), 1.0).sqrt())
+}

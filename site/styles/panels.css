@@ -1,0 +1,45 @@
+.strip { margin: 0; }
+.strip svg { display: block; width: 100%; background: #201b16; cursor: ew-resize; touch-action: pan-y; user-select: none; }
+.strip text { fill: var(--chalk); font-size: 22px; text-anchor: middle; }
+.strip .note { fill: var(--dim); font-size: 17px; }
+.strip .level-name { text-anchor: start; }
+.strip .level { stroke: #51463a; stroke-width: 1.5; stroke-dasharray: 3 7; }
+.soup-zone { fill: #d9542a; opacity: 0.13; }
+.area-direct { fill: #c99a43; }
+.area-fill { fill: var(--fill); }
+.band { shape-rendering: crispEdges; }
+.cursor line { stroke: var(--chalk); stroke-width: 2.5; }
+.cursor circle { fill: var(--chalk); }
+.cursor text { font-weight: 700; paint-order: stroke; stroke: #201b16; stroke-width: 6; }
+
+.strip figcaption { display: flex; flex-wrap: wrap; gap: 0.1rem 1rem; margin-top: 0.5rem; color: var(--dim); font-size: 0.78rem; }
+.strip strong { color: var(--chalk); }
+.key::before { content: ""; display: inline-block; width: 0.7em; height: 0.7em; margin-right: 0.4em; border-radius: 2px; }
+.key-direct::before { background: #c99a43; }
+.key-fill::before { background: var(--fill); }
+
+.controls { display: grid; grid-template-columns: repeat(2, minmax(0, 1fr)); gap: 0.5rem 1.75rem; margin-top: 1rem; }
+.slider { display: flex; flex-wrap: wrap; justify-content: space-between; align-content: end; gap: 0 0.5rem; color: var(--dim); font-size: 0.82rem; font-weight: 400; }
+.slider b { color: var(--chalk); font-variant-numeric: tabular-nums; }
+.slider input { width: 100%; }
+
+.panel { display: grid; align-content: start; gap: 0.55rem; }
+.panel header { display: flex; justify-content: space-between; align-items: baseline; font-size: 0.82rem; }
+.panel h2 { color: var(--dim); font: 600 0.7rem var(--font-sans); letter-spacing: 0.09em; text-transform: uppercase; }
+
+.pips { display: flex; gap: 2px; }
+.pips span { flex: 1; height: 1.75rem; border-radius: 2px; background: var(--direct); }
+.pips .stopped { background: #3a4160; }
+#tally { color: var(--dim); font-size: 0.9rem; }
+#tally b, .figures dd { color: var(--chalk); font: 600 1.5rem / 1.2 var(--font-heading); font-variant-numeric: lining-nums tabular-nums; }
+#tally .visible { color: var(--direct); }
+#tally .blocked { color: #a3b0d6; }
+
+.figures { display: grid; grid-template-columns: 1fr 1fr; gap: 0.6rem 0.75rem; }
+.figures div { display: block; padding-top: 0.4rem; border-top: 1px solid var(--rule); }
+.figures dt { color: var(--dim); font-size: 0.78rem; }
+
+@media (max-width: 40rem) {
+  .strip text { font-size: 36px; }
+  .strip .note { font-size: 30px; }
+}
