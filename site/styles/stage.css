@@ -39,6 +39,11 @@
 .rays polyline { fill: none; stroke-linejoin: round; }
 .beam { stroke: var(--direct); stroke-width: 1.6; opacity: 0.9; }
 .beam.stopped { stroke: var(--stopped); stroke-dasharray: 6 5; }
+.fill-ray { stroke: var(--fill); stroke-width: 1.6; opacity: 0.85; }
+.sightline { stroke: var(--sightline); stroke-width: 1; opacity: 0.4; }
+.sightline.glaring { stroke: var(--glare); stroke-width: 1.5; opacity: 0.9; }
+.wedge { fill: var(--sightline); opacity: 0.13; }
+.glare-marks { fill: white; shape-rendering: crispEdges; filter: drop-shadow(0 0 7px var(--glare)); }
 .sample { fill: var(--direct); }
 .sample.stopped { fill: #55618a; }
 

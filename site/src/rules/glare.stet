@@ -3,6 +3,7 @@ import ./bowl
 import ./geometry { Point, Ray, Reach, meet_after, one_step }
 import ./scene { Scene }
 import ./tracer { Hit, Tracer, is_clear }
+import ./vector { Vector }
 
 // A step is at least a millimeter, so this takes any ray out of the room.
 const out_of_room = Reach { top: 3000, bottom: 1 }
@@ -68,4 +69,14 @@ fn follow(tracer: Tracer, view: Ray, bounce: Ray) -> Outcome {
   to_light = bounce.reach_to(tracer.set.light.face())
   if tracer.first_hit(bounce, to_light else out_of_room) is some(hit) { return :blocked(hit) }
   if to_light is some(reach) { :glare(reach) } else { :room }
+}
+
+// Where the trace ends, which for a hidden spot is on the way down to the soup.
+pub fn Reflection.end(self) -> Vector {
+  match @outcome {
+    :hidden(hit) => Vector.along(@view, hit.reach)
+    :blocked(hit) => Vector.along(@bounce, hit.reach)
+    :glare(reach) => Vector.along(@bounce, reach)
+    :room => Vector.to(@spot) + Vector(F64(@bounce.dx), F64(@bounce.dy)).with_length(1200.0)
+  }
 }

@@ -1,4 +1,8 @@
 // The rays that are drawn over the set. Each one ends where the rules say that it stops.
+import ../rules/glare { Reflection }
+import ../rules/geometry { Point }
+import ../rules/meter { Meter, Surface }
+import ../rules/survey { spot_width }
 import ../rules/sight { Sight }
 import ../rules/vector { Vector }
 import ./frame
@@ -20,4 +24,68 @@ pub view Beams(sight: Sight) {
       />
     }
   </g>
+}
+
+pub view FillRays(meter: Meter, spot: Point) {
+  <g class="rays">
+    for i, patch in meter.patches key i {
+      if meter.fill_from(patch, Surface { at: spot }) > 0.0 {
+        <polyline class="fill-ray" points={frame.through_points([patch.surface.at, spot])}/>
+      }
+    }
+  </g>
+}
+
+// The traces from the camera, and the wedge that they sweep after the soup. A light in that wedge
+// glares.
+pub view Sightlines(reflections: [Reflection]) {
+  <g class="rays">
+    <path class="wedge" d={wedge(reflections)}/>
+    for i, reflection in reflections key i {
+      <polyline
+        class="sightline"
+        class.glaring={reflection.is_glare()}
+        points={frame.through(corners(reflection))}
+      />
+    }
+  </g>
+}
+
+pub view GlareMarks(reflections: [Reflection]) {
+  <g class="rays glare-marks">
+    for i, reflection in reflections key i {
+      if not reflection.is_glare() { continue }
+      spot = reflection.spot
+      <rect x={F64(spot.x) - F64(spot_width) / 2.0} y={spot.y - 6} width={spot_width} height="8"/>
+    }
+  </g>
+}
+
+fn corners(reflection: Reflection) -> List<Vector> {
+  camera = Vector.to(reflection.view.origin)
+  if not reflection.is_in_view() { return [camera, reflection.end()] }
+  [camera, Vector.to(reflection.spot), reflection.end()]
+}
+
+// Fills the gap between each two neighbors that end on the same thing. Between any others there's
+// an edge, and the fill would spill past it.
+fn wedge(reflections: [Reflection]) -> Text {
+  var path = ""
+  for i in 1..reflections.size {
+    (left, right) = (reflections[i - 1], reflections[i])
+    if not end_alike(left.outcome, right.outcome) { continue }
+    path.add(
+      "M{frame.through([Vector.to(left.spot), left.end(), right.end(), Vector.to(right.spot)])}Z"
+    )
+  }
+
+  path
+}
+
+fn end_alike(left: glare.Outcome, right: glare.Outcome) -> Bool {
+  match (left, right) {
+    (:room, :room) | (:glare(_), :glare(_)) => true
+    (:blocked(one), :blocked(other)) => one.obstacle == other.obstacle
+    else => false
+  }
 }

@@ -9,7 +9,7 @@ import ./frame
 import ./gestures
 import ./glow { Glow }
 import ./props { Bowl, CameraProp, CardProp, LightProp, Table }
-import ./rays { Beams }
+import ./rays { Beams, FillRays, GlareMarks, Sightlines }
 
 pub view Stage() {
   <div class="stage" class.dragging={gestures.is_dragging}>
@@ -30,6 +30,9 @@ pub view Stage() {
         <Probe spot={studio.reading.spot}/>
         <Pieces/>
         <Beams sight={studio.reading.sight}/>
+        <FillRays meter={studio.measured.meter} spot={studio.reading.spot}/>
+        <Sightlines reflections={studio.measured.reflections}/>
+        <GlareMarks reflections={studio.measured.reflections}/>
         <Handles/>
       </g>
     </svg>
