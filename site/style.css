@@ -1,5 +1,6 @@
 @import "stet/look";
 @import "./styles/layout.css";
+@import "./styles/book.css";
 @import "./styles/stage.css";
 @import "./styles/panels.css";
 

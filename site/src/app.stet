@@ -1,3 +1,4 @@
+import ./lessons/book { Book }
 import ./panels/controls { Controls }
 import ./panels/readouts { SetPanel, SpotPanel }
 import ./stage/gestures
@@ -7,9 +8,9 @@ import ./studio
 
 view Page() {
   <main class="spread" on.keydown.escape={gestures.cancel()}>
-    <article class="recipe light"><h1>"Lighting a Bowl of Soup"</h1></article>
+    <Book/>
     <div class="set dark">
-      <Stage/>
+      <Stage key={studio.current}/>
       <Strip readings={studio.measured.readings} probed={studio.reading}/>
       <Controls/>
     </div>

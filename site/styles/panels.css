@@ -18,7 +18,7 @@
 .key-direct::before { background: #c99a43; }
 .key-fill::before { background: var(--fill); }
 
-.controls { display: grid; grid-template-columns: repeat(2, minmax(0, 1fr)); gap: 0.5rem 1.75rem; margin-top: 1rem; }
+.controls { display: grid; grid-template-columns: repeat(auto-fit, minmax(min(13rem, 45%), 1fr)); gap: 0.5rem 1.75rem; margin-top: 1rem; }
 .slider { display: flex; flex-wrap: wrap; justify-content: space-between; align-content: end; gap: 0 0.5rem; color: var(--dim); font-size: 0.82rem; font-weight: 400; }
 .slider b { color: var(--chalk); font-variant-numeric: tabular-nums; }
 .slider input { width: 100%; }

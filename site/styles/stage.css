@@ -1,3 +1,6 @@
+.ray-switches { display: flex; gap: 1.25rem; margin-bottom: 0.5rem; }
+.ray-switches label { color: var(--dim); font-size: 0.82rem; }
+
 /* Lengths inside the drawing are the room's millimeters. */
 .stage { position: relative; overflow: hidden; border-radius: 0.75rem 0.75rem 0 0; background: var(--room); }
 .stage canvas { position: absolute; inset: 0; width: 100%; height: 100%; }
@@ -27,6 +30,8 @@
 
 .movable, .handle { cursor: grab; outline: none; }
 .dragging, .dragging * { cursor: grabbing; }
+.fixed { pointer-events: none; }
+.movable .grab-area { stroke: rgb(255 255 255 / 0.22); stroke-width: 1.5; stroke-dasharray: 3 7; }
 .movable:hover .grab-area { fill: rgb(255 255 255 / 0.06); }
 .movable:focus-visible .grab-area { stroke: var(--chalk); stroke-width: 3; stroke-dasharray: 8 6; }
 .knob { fill: var(--night); stroke: var(--chalk); stroke-width: 3; }

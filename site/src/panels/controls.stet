@@ -15,14 +15,16 @@ pub view Controls() {
       current={studio.probe}
       on.slide={studio.probe_near(survey.spots[value].x)}
     />
-    <Slider
-      label="Size of the light"
-      shown={centimeters(light.size)}
-      range={(scene.smallest_light, scene.largest_light)}
-      step={5}
-      current={light.size}
-      on.slide={studio.resize_light(value)}
-    />
+    if studio.allows(:light_end(:first)) {
+      <Slider
+        label="Size of the light"
+        shown={centimeters(light.size)}
+        range={(scene.smallest_light, scene.largest_light)}
+        step={5}
+        current={light.size}
+        on.slide={studio.resize_light(value)}
+      />
+    }
     for shade in Shade.all {
       card = studio.set.card(shade) else continue
       <CardSliders shade={shade} card={card}/>

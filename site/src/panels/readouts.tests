@@ -29,8 +29,9 @@ test "a smaller light trades soft edge for full shadow" {
   expect shown(tab, "#full-shadow, #soft-edge") == "1 cm | 15 cm"
   tab.type("Size of the light", "40")
 
-  // The soup's average is 350 / hypot(350, 117) of the reading at its middle.
-  expect shown(tab, ".figures dd") == "7 cm | 2 cm | 95% | 0 cm"
+  // The soup's average is 350 / hypot(350, 117) of the reading at its middle. From the camera at
+  // (250, 490), the lamp is mirrored beyond x = 106, which leaves two spots.
+  expect shown(tab, ".figures dd") == "7 cm | 2 cm | 95% | 1 cm"
 }
 
 test "the strip shows each spot's brightness under it" {

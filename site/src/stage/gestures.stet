@@ -6,9 +6,10 @@ import ../studio
 import ./frame
 
 // A drag with no grip moves the measured spot.
-data Drag { pointer: Int, grip: Grip?, from: Vector, start: Scene }
+data Drag { pointer: Int, grip: Grip?, from: Vector, start: Scene, layout: Int }
 
-var drag: Drag? = none
+var latest: Drag? = none
+live drag = if @latest?.layout == studio.layout_count { @latest } else { none }
 
 // A piece hears a press first, but only the drawing that it bubbles to can say where it was.
 var pressed: Grip? = none
@@ -20,7 +21,14 @@ pub fn press(grip: Grip) { @pressed = grip }
 pub fn begin(event: PointerEvent) {
   grip = @pressed.take()
   if event.button != 0 or (@drag is some(drag) and drag.pointer != event.id) { return }
-  @drag = Drag { pointer: event.id, grip, from: frame.locate(event), start: studio.set }
+  @latest = Drag {
+    pointer: event.id,
+    grip,
+    from: frame.locate(event),
+    start: studio.set,
+    layout: studio.layout_count,
+  }
+
   if grip is none { follow(event) }
 }
 
@@ -36,12 +44,13 @@ pub fn follow(event: PointerEvent) {
 }
 
 pub fn finish(event: PointerEvent) {
-  if @drag?.pointer == event.id { @drag = none }
+  if @drag?.pointer == event.id { @latest = none }
 }
 
 // Puts back whatever is being dragged.
 pub fn cancel() {
-  if @drag.take() is some(held) { studio.arrange(held.start) }
+  if @drag is some(held) { studio.arrange(held.start) }
+  @latest = none
 }
 
 pub fn nudge(piece: Piece, event: KeyEvent) {

@@ -29,11 +29,6 @@ fn paint_direct(canvas: HTMLCanvasElement, meter: Meter) {
   add_shadows(pen, meter.tracer.samples, meter.tracer.set)
   pen.translate(center.x, center.y)
   pen.rotate(Vector.between(center, bowl.middle).degrees().to_radians())
-
-  // The light shines only forward.
-  pen.begin_path()
-  pen.rect(0, -3000, 3000, 6000)
-  pen.clip()
   pen.scale(1.0, 0.62)
   beam = pen.create_radial_gradient(0, 0, 0, 620, 0, 900)
   for (offset, opacity) in [(0.0, 0.55), (0.2, 0.38), (0.55, 0.25), (1.0, 0.03)] {
@@ -42,6 +37,9 @@ fn paint_direct(canvas: HTMLCanvasElement, meter: Meter) {
 
   pen.fill_style = beam
   painting.flood(pen, :source_out)
+
+  // The light shines only forward.
+  pen.clear_rect(-3000, -3000, 3000, 6000)
 }
 
 fn paint_fill(canvas: HTMLCanvasElement, meter: Meter) {

@@ -1,12 +1,14 @@
 import test_tabs { css, open_tab }
-import ../steps { drag, shown }
+import ../steps { drag, shown, turn_to }
 
 with test_tabs
 
 test "glare is marked on just the spots whose traces end on the light" {
   tab = open_tab("/")
+  turn_to(tab, :free)
+  tab.click("Traces from the camera")
   drag(tab, (-330, 330), (0, 590))
-  drag(tab, (350, 440), (20, 360))
+  drag(tab, (270, 510), (20, 360))
 
   // The camera's image is 250 below the soup and 750 below the 300 mm window, so the patch runs
   // from -50 to 50.

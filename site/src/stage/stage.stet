@@ -12,6 +12,13 @@ import ./props { Bowl, CameraProp, CardProp, LightProp, Table }
 import ./rays { Beams, FillRays, GlareMarks, Sightlines }
 
 pub view Stage() {
+  var shows_beams = not studio.current.is_about_glare
+  var shows_sightlines = studio.current.is_about_glare
+
+  <div class="ray-switches">
+    <label><input type="checkbox" checked={edit @shows_beams}/>"Rays to the spot"</label>
+    <label><input type="checkbox" checked={edit @shows_sightlines}/>"Traces from the camera"</label>
+  </div>
   <div class="stage" class.dragging={gestures.is_dragging}>
     <Glow meter={studio.measured.meter}/>
     <svg
@@ -29,9 +36,11 @@ pub view Stage() {
         <Bowl/>
         <Probe spot={studio.reading.spot}/>
         <Pieces/>
-        <Beams sight={studio.reading.sight}/>
-        <FillRays meter={studio.measured.meter} spot={studio.reading.spot}/>
-        <Sightlines reflections={studio.measured.reflections}/>
+        if @shows_beams {
+          <Beams sight={studio.reading.sight}/>
+          <FillRays meter={studio.measured.meter} spot={studio.reading.spot}/>
+        }
+        if @shows_sightlines { <Sightlines reflections={studio.measured.reflections}/> }
         <GlareMarks reflections={studio.measured.reflections}/>
         <Handles/>
       </g>
@@ -58,17 +67,21 @@ view Pieces() {
 view Movable(piece: Piece, children: view()) {
   at = studio.set.position(piece) else return
 
-  <g
-    class="movable"
-    tabindex="0"
-    role="application"
-    aria-label={wording.name_of(piece, studio.set)}
-    aria-description="{wording.place_of(at)}. The arrow keys move it."
-    on.pointerdown={gestures.press(:body(piece))}
-    on.keydown={gestures.nudge(piece, event)}
-  >
-    children()
-  </g>
+  if studio.allows(:body(piece)) {
+    <g
+      class="movable"
+      tabindex="0"
+      role="application"
+      aria-label={wording.name_of(piece, studio.set)}
+      aria-description="{wording.place_of(at)}. The arrow keys move it."
+      on.pointerdown={gestures.press(:body(piece))}
+      on.keydown={gestures.nudge(piece, event)}
+    >
+      children()
+    </g>
+  } else {
+    <g class="fixed">children()</g>
+  }
 }
 
 view Handles() {
@@ -86,6 +99,7 @@ view Handles() {
 // The area to grab lies mostly past the end, so that a small lamp can still be picked up by its
 // middle.
 view Handle(end: Point, center: Point, grip: Grip) {
+  if not studio.allows(grip) { return }
   <g
     class="handle"
     transform="translate({end.x} {end.y}) rotate({Vector.between(center, end).degrees()})"

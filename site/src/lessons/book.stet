@@ -1,0 +1,71 @@
+// The paper side of the page, with the passages and their tasks.
+import icons { Icon }
+import widgets/tabs
+import ../rules/scene { Shade }
+import ../studio
+import ./lesson { Lesson }
+import ./passage { Passage, task_of }
+
+pub view Book() {
+  <article class="recipe light">
+    <h1>"Lighting a Bowl of Soup"</h1>
+    <tabs.Tabs
+      id="passages"
+      aria-label="Passages"
+      items={Lesson.all}
+      selected={studio.current}
+      on.select={if value != studio.current { studio.open(value) }}
+    >
+      view label(item) {
+        <span aria-hidden="true">"{Int(item) + 1}"</span> <span class="sr-only">
+          "{Int(item) + 1}. {item.title}"
+        </span>
+      }
+    </tabs.Tabs>
+    <tabs.Panel id="passages">
+      <h2>{studio.current.title}</h2>
+      <Passage lesson={studio.current}/>
+      <Task/>
+    </tabs.Panel>
+    <Footer/>
+  </article>
+}
+
+view Task() {
+  <section class="task" class.done={studio.is_done}>
+    <h3>
+      if studio.is_done { <Icon name={icons.check}/> "Done" } else { "Try it" }
+    </h3>
+    <p>{task_of(studio.current)}</p>
+    if studio.current == :free { <CardSwitches/> }
+    <p id="feedback" role="status">{studio.verdict?.words else ""}</p>
+  </section>
+}
+
+view CardSwitches() {
+  for shade in Shade.all {
+    <label>
+      <input
+        type="checkbox"
+        role="switch"
+        checked={studio.set.card(shade) is not none}
+        on.change={studio.use_card(shade, checked)}
+      />
+      "Use the {shade.name} card"
+    </label>
+  }
+}
+
+view Footer() {
+  <footer class="row">
+    <button class="ghost" on.click={studio.start_over()}>"Reset"</button>
+    if studio.current.setups().size > 1 {
+      <button class="ghost" on.click={studio.next_setup()}>"New setup"</button>
+    }
+    if studio.current.next() is some(next) {
+      <button class="end" class.primary={studio.is_done} on.click={studio.open(next)}>
+        "Next" <Icon name={icons.arrow_right}/>
+      </button>
+    }
+  </footer>
+}

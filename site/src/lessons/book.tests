@@ -1,0 +1,79 @@
+import test_tabs { css, open_tab }
+import ../steps { drag, place, point, push, shown, turn_to }
+
+with test_tabs
+
+test "the first task is done at a spot that sees half of the window" {
+  tab = open_tab("/")
+  expect shown(tab, ".task h3, #feedback")
+    == "Try it | This spot sees 9 of 24. Come further out of the shadow."
+
+  // The line from the window's middle at (-330, 330) past the rim at (130, 110) lands at 360.
+  drag(tab, (320, -20), (360, -20))
+  expect shown(tab, ".task h3, #feedback").starts_with("Done | This spot sees 12 of 24.")
+  drag(tab, (360, -20), (500, -20))
+  expect shown(tab, "#feedback").ends_with("Go deeper into the shadow.")
+}
+
+test "growing the lamp into a window softens the shadow" {
+  tab = open_tab("/")
+  tab.click("Next")
+  expect shown(tab, ".task h3, #feedback") == "Try it | The soft edge is 2 cm wide."
+  tab.type("Size of the light", "400")
+  expect shown(tab, ".task h3") == "Done" and tab.is_visible("Window")
+}
+
+test "the soup shines when the camera faces the window across it" {
+  tab = open_tab("/")
+  turn_to(tab, :shine)
+  expect shown(tab, ".task h3, #glare") == "Try it | 0 cm"
+  expect tab.count(css(".movable")) == 1 and tab.count(css(".handle")) == 0
+  push(tab, "Camera", "right", 6)
+  push(tab, "Camera", "down", 4)
+  expect shown(tab, ".task h3") == "Done"
+}
+
+test "the black card has to stop the glare without hiding the soup or darkening it" {
+  tab = open_tab("/")
+  turn_to(tab, :black_card)
+  drag(tab, (-520, 121), (300, 220))
+  expect shown(tab, ".task h3, #feedback, #glare")
+    == "Try it | The card is between the camera and the soup. | 0 cm"
+  drag(tab, (300, 220), (-150, 220))
+  expect shown(tab, "#feedback").ends_with("Hide less of the window.")
+  drag(tab, (-150, 220), (-240, 180))
+  expect shown(tab, ".task h3, #glare") == "Done | 0 cm"
+  tab.click("Reset")
+  expect place(tab, "Black card") == "52 cm left, 12.1 cm up"
+}
+
+test "cards and rays can be switched on and off" {
+  tab = open_tab("/")
+  turn_to(tab, :free)
+  expect tab.count(css(".board-white")) == 1 and tab.count(css(".fill-ray")) > 0
+  tab.click("Use the white card")
+  tab.click("Use the black card")
+  expect tab.count(css(".board-white, .fill-ray")) == 0 and tab.count(css(".board-black")) == 1
+  tab.click("Rays to the spot")
+  tab.click("Traces from the camera")
+  expect tab.count(css(".beam")) == 0 and tab.count(css(".sightline")) == 47
+}
+
+test "a later setup doesn't carry over to a passage that has only one" {
+  tab = open_tab("/")
+  turn_to(tab, :free)
+  tab.click("New setup")
+  expect place(tab, "Lamp") == "30 cm right, 54 cm up"
+  turn_to(tab, :size)
+  expect place(tab, "Lamp") == "30 cm left, 42 cm up"
+}
+
+test "turning the page in the middle of a drag doesn't bring the old set along" {
+  tab = open_tab("/")
+  point(tab, (-330, 330))
+  tab.pointer_down()
+  tab.press_in("Next", "enter")
+  point(tab, (0, 500))
+  tab.press("escape")
+  expect place(tab, "Lamp") == "30 cm left, 42 cm up"
+}

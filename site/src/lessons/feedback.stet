@@ -1,0 +1,70 @@
+// What each passage says about the set as it stands, and whether its task is done.
+import ../rules/scene { sample_count }
+import ../rules/survey { Reading, Survey }
+import ../wording { centimeters }
+import ./lesson { Lesson }
+
+pub const wanted_soft_edge = 250
+pub const wanted_glare = 50
+pub const wanted_soup_percent = 45
+
+pub data Feedback { is_done: Bool, words: Text }
+
+fn done(words: Str) -> Feedback { Feedback { is_done: true, words } }
+fn not_yet(words: Str) -> Feedback { Feedback { is_done: false, words } }
+
+pub fn on_spot(reading: Reading) -> Feedback {
+  visible = reading.sight.visible
+  if visible == 0 {
+    return not_yet("This spot sees none of the light, so it's in full shadow.")
+  }
+
+  if visible == sample_count {
+    return not_yet("This spot sees all of the light, so it's outside the shadow.")
+  }
+
+  seen = "This spot sees {visible} of {sample_count}"
+  if visible < sample_count / 2 - 1 { return not_yet("{seen}. Come further out of the shadow.") }
+  if visible > sample_count / 2 + 1 { return not_yet("{seen}. Go deeper into the shadow.") }
+  done("{seen}. A soft edge is just a row of spots that each see a little more than the last.")
+}
+
+pub fn on_size(now: Survey) -> Feedback {
+  width = now.width_of(:soft_edge)
+  edge = "The soft edge is {centimeters(width)} wide."
+  if width < wanted_soft_edge { return not_yet(edge) }
+  done("{edge} That's why we hang a big white sheet in front of a small lamp.")
+}
+
+pub fn on_shine(now: Survey) -> Feedback {
+  width = now.glare_width()
+  if width == 0 {
+    return not_yet("No trace reaches the window, so the soup looks matte.")
+  }
+
+  if width < wanted_glare {
+    return not_yet("{centimeters(width)} of soup shines. Keep going.")
+  }
+
+  done(
+    "{centimeters(width)} of soup shines. You never touched the light: shine depends on where you look from."
+  )
+}
+
+pub fn on_black_card(now: Survey, bare: Survey) -> Feedback {
+  if now.width_in_view() < bare.width_in_view() { return not_yet(card_in_shot) }
+  if now.glare_width() > 0 {
+    return not_yet("{centimeters(now.glare_width())} of soup still glares. Cover the pink traces.")
+  }
+
+  light = now.soup_percent()
+  if light < wanted_soup_percent {
+    return not_yet("The glare is gone, but the soup is down to {light}%. Hide less of the window.")
+  }
+
+  done(
+    "The glare is gone, and the soup still reads {light}%. The card hides only the part of the window that was mirrored."
+  )
+}
+
+const card_in_shot = "The card is between the camera and the soup."

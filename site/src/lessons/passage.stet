@@ -1,0 +1,73 @@
+// The words of each passage.
+import ../rules/scene { sample_count }
+import ../wording { centimeters }
+import ./feedback
+import ./lesson { Lesson }
+
+pub view Passage(lesson: Lesson) {
+  match lesson {
+    :spot => {
+      <p>
+        "Light stands are heavy, so it pays to know what the light will do before you move one. Here's the set from the side, with the bowl cut in half."
+      </p>
+      <p>
+        "Imagine being a crumb on the table, looking up at the window. We've marked {sample_count} points on the glass. The "
+        <em class="direct">"gold rays"</em>
+        " reach you, and the "
+        <em class="stopped">"dashed ones"</em>
+        " run into the dish. A shadow is only a place that can't see the light."
+      </p>
+    }
+    :size => {
+      <p>
+        "This is a bare lamp. It's so small that nearly every spot sees all of it or none of it, and the shadow ends like a knife cut."
+      </p>
+      <p>
+        "A big light sinks behind the rim slowly, as the sun does behind a hill. The stretch of table that sees only part of it is the shadow's "
+        <em>"soft edge"</em> "."
+      </p>
+    }
+    :shine => {
+      <p>
+        "Soup is wet, so it's a mirror as well as a meal. To find out what it mirrors, work backward."
+      </p>
+      <p>
+        "Each "
+        <em class="traced">"blue trace"</em>
+        " leaves the camera, meets the soup, and bounces off at the same angle. Most end in the dark room. One that "
+        <em class="glare">"ends on the light"</em>
+        " turns pink, and that spot of soup shines."
+      </p>
+    }
+    :black_card => {
+      <p>
+        "A little shine looks fresh. This much is glare, and it washes the color out of the soup."
+      </p>
+      <p>
+        "Look at where the "
+        <em class="glare">"pink traces"</em>
+        " land. Only the bottom of the window is mirrored, but all of it lights the soup. A black card stops every ray that touches it, so it can hide one part and leave the rest."
+      </p>
+    }
+    :free => {
+      <p>"Everything moves now. Before you touch a piece, say what you think will happen."</p>
+      <dl class="tips">
+        <dt>"For a softer shadow"</dt><dd>"make the light bigger, or bring it closer."</dd>
+        <dt>"For shine"</dt><dd>"put the light opposite the camera, at the same angle."</dd>
+        <dt>"For less glare"</dt><dd>"hide the mirrored part of the light with a black card."</dd>
+        <dt>"For a paler shadow"</dt>
+        <dd>"stand a white card where it sees both the light and the shadow."</dd>
+      </dl>
+    }
+  }
+}
+
+pub fn task_of(lesson: Lesson) -> Text {
+  match lesson {
+    :spot => "Slide the pin along the table to a spot that sees about half of the window."
+    :size => "Pull a round handle on the lamp until the soft edge is {centimeters(feedback.wanted_soft_edge)} wide."
+    :shine => "Drag the camera until {centimeters(feedback.wanted_glare)} of the soup shines."
+    :black_card => "Drag the black card to remove all the glare, but keep the light on the soup at {feedback.wanted_soup_percent}% or more."
+    :free => "Light a bowl for the cover."
+  }
+}

@@ -1,0 +1,41 @@
+.recipe h1 { color: #a63a18; font-size: 1.2rem; font-style: italic; font-weight: 600; letter-spacing: 0; }
+.recipe h2 { font: 700 1.8rem / 1.1 var(--font-heading); letter-spacing: -0.01em; }
+
+.recipe [role="tablist"] { display: flex; gap: 0.3rem; overflow: visible; border: 0; box-shadow: none; }
+.recipe [role="tab"] {
+  flex: 0 1 2.2rem;
+  justify-content: center;
+  min-width: 0;
+  min-height: 0;
+  height: auto;
+  aspect-ratio: 1;
+  margin: 0;
+  padding: 0;
+  border: 1px solid #cdbfa7;
+  border-radius: 50%;
+  box-shadow: none;
+  color: var(--ink);
+}
+.recipe [role="tab"][aria-selected="true"] { border-color: var(--ink); background: var(--ink); color: var(--paper); }
+
+.recipe [role="tabpanel"] { display: grid; gap: 0.8rem; margin: 0; padding: 0.25rem 0 0; }
+.recipe [role="tabpanel"] > p, .tips { font: 1.06rem / 1.45 var(--font-heading); }
+.recipe p { margin: 0; }
+.recipe em[class] { font-style: normal; font-weight: 700; }
+.recipe em.direct { color: #8c5c00; }
+.recipe em.stopped { color: #4d5b8f; }
+.recipe em.traced { color: #17669f; }
+.recipe em.glare { color: #b02674; }
+
+.tips { display: block; }
+.tips dt { color: var(--ink); font-size: inherit; font-weight: 700; }
+.tips dd { margin: 0 0 0.4rem; }
+
+.task { display: grid; gap: 0.55rem; padding: 0.9rem 1rem; border: 1px solid #dccdb2; border-radius: 0.6rem; background: #fffcf5; transition: background 0.3s; }
+.task h3 { display: flex; align-items: center; gap: 0.3rem; height: 1rem; color: #a63a18; font: 700 0.72rem var(--font-sans); letter-spacing: 0.09em; text-transform: uppercase; }
+.task > p:first-of-type { font-weight: 600; }
+.task.done { border-color: #9dbb83; background: #eef5e1; }
+.task.done h3 { color: #3d6820; }
+#feedback:empty { position: absolute; }
+
+.recipe footer { --gap: 0.1rem; margin-inline-start: -0.6rem; }
