@@ -11,12 +11,18 @@ view Page() {
     <Book/>
     <div class="set dark">
       <Stage key={studio.current}/>
-      <Strip readings={studio.measured.readings} probed={studio.reading}/>
-      <Controls/>
+      if studio.is_light_off {
+        <p class="nothing-to-measure">"The lamp is off, so there's nothing to measure yet."</p>
+      } else {
+        <Strip readings={studio.measured.readings} probed={studio.reading}/>
+        <Controls/>
+      }
     </div>
     <aside class="instruments dark">
-      <SpotPanel reading={studio.reading}/>
-      <SetPanel survey={studio.measured}/>
+      if not studio.is_light_off {
+        <SpotPanel reading={studio.reading}/>
+        <SetPanel survey={studio.measured}/>
+      }
     </aside>
   </main>
 }

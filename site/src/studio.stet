@@ -1,6 +1,6 @@
 // The passage that's open, the set as it stands now, and the spot that's being measured.
 import ./lessons/feedback { Feedback }
-import ./lessons/lesson { Lesson }
+import ./lessons/lesson { Answer, Lesson }
 import ./rules/dragging { Grip }
 import ./rules/placing
 import ./rules/scene { Scene, Shade }
@@ -15,20 +15,33 @@ pub var set = first_setup.set
 // This is a position in the survey's spots.
 pub var probe = nearest_spot(first_setup.spot_x)
 
+// The set as it stood when she made her guess, and her answer if there was a question.
+var guessed_set: Scene? = none
+var answer = Answer.same
+
 // This goes up whenever the set is laid out afresh, which ends any drag that's under way.
 pub var layout_count = 0
 
 pub live setup = @current.setups()[@setup_number]
+pub live is_guessing = @current.asks_for_guess and @guessed_set is none
+pub live is_light_off = @is_guessing and @current == :lamp
+pub live example = if @is_guessing { none } else { @setup.example }
+
 pub live measured = Survey(@set)
 pub live reading = @measured.readings[@probe]
 
 // The setup with no cards, which is what a result is compared with.
 pub live bare = Survey(Scene { light: @setup.set.light, camera: @setup.set.camera })
+live as_guessed = Survey(@guessed_set else @setup.set)
+live as_in_example = Survey(@setup.example else @setup.set)
 
 pub live verdict: Feedback? = match @current {
+  _ if @is_guessing => none
   :spot => feedback.on_spot(@reading)
   :size => feedback.on_size(@measured)
+  :distance => feedback.on_distance(@answer, @measured, @bare, @as_in_example)
   :shine => feedback.on_shine(@measured)
+  :lamp => feedback.on_lamp(@as_guessed, @measured)
   :black_card => feedback.on_black_card(@measured, @bare)
   :free => none
 }
@@ -48,10 +61,20 @@ pub fn next_setup() {
 pub fn start_over() {
   @set = @setup.set
   @probe = nearest_spot(@setup.spot_x)
+  @guessed_set = none
   @layout_count += 1
 }
 
-pub fn allows(grip: Grip) -> Bool { lesson.allows(@current, grip) }
+pub fn make_guess() { @guessed_set = @set }
+
+pub fn give_answer(answer: Answer) {
+  @answer = answer
+  make_guess()
+}
+
+pub fn allows(grip: Grip) -> Bool {
+  lesson.allows(@current, grip) and not (@is_guessing and @current == :distance)
+}
 
 pub fn probe_near(x: Int) { @probe = nearest_spot(x) }
 pub fn arrange(set: Scene) { @set = set }

@@ -36,6 +36,8 @@
 .task > p:first-of-type { font-weight: 600; }
 .task.done { border-color: #9dbb83; background: #eef5e1; }
 .task.done h3 { color: #3d6820; }
+.guesses { display: flex; gap: 0.35rem; }
+.guesses button { flex: auto; padding-inline: 0.4rem; }
 #feedback:empty { position: absolute; }
 
 .recipe footer { --gap: 0.1rem; margin-inline-start: -0.6rem; }

@@ -18,6 +18,8 @@
 .key-direct::before { background: #c99a43; }
 .key-fill::before { background: var(--fill); }
 
+.nothing-to-measure { display: grid; place-items: center; aspect-ratio: 1240 / 232; background: #201b16; color: var(--dim); }
+
 .controls { display: grid; grid-template-columns: repeat(auto-fit, minmax(min(13rem, 45%), 1fr)); gap: 0.5rem 1.75rem; margin-top: 1rem; }
 .slider { display: flex; flex-wrap: wrap; justify-content: space-between; align-content: end; gap: 0 0.5rem; color: var(--dim); font-size: 0.82rem; font-weight: 400; }
 .slider b { color: var(--chalk); font-variant-numeric: tabular-nums; }

@@ -3,7 +3,7 @@ import icons { Icon }
 import widgets/tabs
 import ../rules/scene { Shade }
 import ../studio
-import ./lesson { Lesson }
+import ./lesson { Answer, Lesson }
 import ./passage { Passage, task_of }
 
 pub view Book() {
@@ -17,9 +17,8 @@ pub view Book() {
       on.select={if value != studio.current { studio.open(value) }}
     >
       view label(item) {
-        <span aria-hidden="true">"{Int(item) + 1}"</span> <span class="sr-only">
-          "{Int(item) + 1}. {item.title}"
-        </span>
+        <span aria-hidden="true">"{Int(item) + 1}"</span>
+        <span class="sr-only">"{Int(item) + 1}. {item.title}"</span>
       }
     </tabs.Tabs>
     <tabs.Panel id="passages">
@@ -32,14 +31,33 @@ pub view Book() {
 }
 
 view Task() {
-  <section class="task" class.done={studio.is_done}>
+  <section class="task" class.done={studio.is_done} tabindex="-1">
     <h3>
-      if studio.is_done { <Icon name={icons.check}/> "Done" } else { "Try it" }
+      if studio.is_done {
+        <Icon name={icons.check}/> "Done"
+      } else if studio.is_guessing {
+        "Guess first"
+      } else {
+        "Try it"
+      }
     </h3>
     <p>{task_of(studio.current)}</p>
     if studio.current == :free { <CardSwitches/> }
+    if studio.is_guessing { <GuessButtons/> }
     <p id="feedback" role="status">{studio.verdict?.words else ""}</p>
   </section>
+}
+
+view GuessButtons() {
+  <div class="guesses">
+    if studio.current == :distance {
+      for answer in Answer.all {
+        <button class="primary" on.click={studio.give_answer(answer)}>{answer.label}</button>
+      }
+    } else {
+      <button class="primary" on.click={studio.make_guess()}>"Switch it on"</button>
+    }
+  </div>
 }
 
 view CardSwitches() {

@@ -1,12 +1,18 @@
 // What each passage says about the set as it stands, and whether its task is done.
 import ../rules/scene { sample_count }
 import ../rules/survey { Reading, Survey }
+import ../rules/vector { Vector }
 import ../wording { centimeters }
-import ./lesson { Lesson }
+import ./lesson { Answer }
 
 pub const wanted_soft_edge = 250
 pub const wanted_glare = 50
 pub const wanted_soup_percent = 45
+
+// A light that's within this many millimeters of its outline counts as being on it.
+const near_enough = 40.0
+
+const card_in_shot = "The card is between the camera and the soup."
 
 pub data Feedback { is_done: Bool, words: Text }
 
@@ -36,6 +42,18 @@ pub fn on_size(now: Survey) -> Feedback {
   done("{edge} That's why we hang a big white sheet in front of a small lamp.")
 }
 
+pub fn on_distance(answer: Answer, now: Survey, near: Survey, far: Survey) -> Feedback {
+  gap = Vector.between(now.set().light.center, far.set().light.center).length()
+  if gap > near_enough {
+    return not_yet("Now find out. Drag the window back to the dashed outline.")
+  }
+
+  (before, after) = (near.width_of(:soft_edge), now.width_of(:soft_edge))
+  change = "The soft edge went from {centimeters(before)} to {centimeters(after)}."
+  opening = if answer == :harder { "Harder, as you said." } else { "In fact it's harder." }
+  done("{opening} {change} From further away, the same window looks smaller.")
+}
+
 pub fn on_shine(now: Survey) -> Feedback {
   width = now.glare_width()
   if width == 0 {
@@ -48,6 +66,17 @@ pub fn on_shine(now: Survey) -> Feedback {
 
   done(
     "{centimeters(width)} of soup shines. You never touched the light: shine depends on where you look from."
+  )
+}
+
+pub fn on_lamp(guess: Survey, now: Survey) -> Feedback {
+  opening = if guess.glare_width() > 0 { "You guessed right." } else { "Your guess missed." }
+  if now.glare_width() == 0 {
+    return not_yet("{opening} Move the lamp into the blue wedge that comes up off the soup.")
+  }
+
+  done(
+    "{opening} From here it glares on {centimeters(now.glare_width())} of soup. For a matte shot, keep your lights out of that wedge."
   )
 }
 
@@ -66,5 +95,3 @@ pub fn on_black_card(now: Survey, bare: Survey) -> Feedback {
     "The glare is gone, and the soup still reads {light}%. The card hides only the part of the window that was mirrored."
   )
 }
-
-const card_in_shot = "The card is between the camera and the soup."

@@ -3,32 +3,52 @@ import ../rules/dragging { Grip }
 import ../rules/geometry { Point }
 import ../rules/scene { Card, Light, Scene, Shade }
 
-pub table Lesson | title: Str               | is_about_glare: Bool {
-  spot           | "What a spot can see"    | false
-  size           | "Big light, soft shadow" | false
-  shine          | "Where shine comes from" | true
-  black_card     | "Cut the glare"          | true
-  free           | "Your own set"           | false
+// A passage that asks for a guess hides its answer until one has been made.
+pub table Lesson | title: Str                 | is_about_glare: Bool | asks_for_guess: Bool {
+  spot           | "What a spot can see"      | false                | false
+  size           | "Big light, soft shadow"   | false                | false
+  distance       | "Near and far"             | false                | true
+  shine          | "Where shine comes from"   | true                 | false
+  lamp           | "Where a lamp would glare" | true                 | true
+  black_card     | "Cut the glare"            | true                 | false
+  free           | "Your own set"             | false                | false
+}
+
+pub table Answer | label: Str {
+  softer         | "Softer"
+  same           | "The same"
+  harder         | "Harder"
 }
 
 pub fn Lesson.next(self) -> Lesson? { Lesson.all.get(Int(self) + 1) }
 
 // Each passage frees only the pieces that it's about.
 pub table allows(lesson: Lesson, grip: Grip) -> Bool {
-  :free          | _                                  => true
-  :spot or :size | :body(:light) or :light_end(_)     => true
-  :shine         | :body(:camera)                     => true
-  :black_card    | :body(:card(_)) or :card_end(_, _) => true
-  _              | _                                  => false
+  :free              | _                                  => true
+  :spot or :size     | :body(:light) or :light_end(_)     => true
+  :shine             | :body(:camera)                     => true
+  :distance or :lamp | :body(:light)                      => true
+  :black_card        | :body(:card(_)) or :card_end(_, _) => true
+  _                  | _                                  => false
 }
 
-pub data Setup { set: Scene, spot_x: Int }
+// The example is how the team would arrange the set, and is outlined on the stage after a guess.
+pub data Setup { set: Scene, spot_x: Int, example: Scene? = none }
 
 pub fn Lesson.setups(self) -> List<Setup> {
   match self {
     :spot => [setup(Point(-330, 330), 300, Point(250, 490), spot_x: 320)]
     :size => [setup(Point(-300, 420), 40, Point(20, 590), spot_x: 285)]
+    :distance => [
+      setup(Point(-190, 310), 240, Point(500, 260), spot_x: 260)
+        .with_example_light(Point(-380, 530)),
+    ]
     :shine => [setup(Point(-400, 340), 200, Point(120, 560))]
+    :lamp => [
+      setup(Point(150, 560), 60, Point(420, 400)),
+      setup(Point(-480, 280), 60, Point(-150, 580)),
+      setup(Point(0, 560), 60, Point(520, 250)),
+    ]
     :black_card => [
       setup(Point(-280, 400), 460, Point(480, 330)).with_card(:black, Point(-520, 121)),
     ]
@@ -54,4 +74,8 @@ fn setup(light: Point, size: scene.LightSize, camera: Point, spot_x: Int = 0) ->
 fn Setup.with_card(take self, shade: Shade, center: Point) -> Setup {
   @set.set_card(shade, Card { center, length: card_length })
   self
+}
+
+fn Setup.with_example_light(self, center: Point) -> Setup {
+  Setup { ..self, example: Scene { ..@set, light: Light { ..@set.light, center } } }
 }

@@ -27,6 +27,14 @@ pub view Passage(lesson: Lesson) {
         <em>"soft edge"</em> "."
       </p>
     }
+    :distance => {
+      <p>
+        "This window is close to the bowl, and its shadow has a long, gentle edge. But the stylist needs room to work, and asks you to pull it back."
+      </p>
+      <p>
+        "It'll be the same size and at the same angle, only twice as far away. Make your guess before you lift anything."
+      </p>
+    }
     :shine => {
       <p>
         "Soup is wet, so it's a mirror as well as a meal. To find out what it mirrors, work backward."
@@ -37,6 +45,16 @@ pub view Passage(lesson: Lesson) {
         " leaves the camera, meets the soup, and bounces off at the same angle. Most end in the dark room. One that "
         <em class="glare">"ends on the light"</em>
         " turns pink, and that spot of soup shines."
+      </p>
+    }
+    :lamp => {
+      <p>
+        "The photographer has locked the tripod, and wants a glint on the soup. The lamp starts switched off, so you'll have to do the tracing in your head."
+      </p>
+      <p>
+        "Follow the camera's view down to the soup and up again. All of those bounces together sweep out "
+        <em class="traced">"a wedge of the room"</em>
+        ", and only a lamp inside it can glare."
       </p>
     }
     :black_card => {
@@ -66,7 +84,9 @@ pub fn task_of(lesson: Lesson) -> Text {
   match lesson {
     :spot => "Slide the pin along the table to a spot that sees about half of the window."
     :size => "Pull a round handle on the lamp until the soft edge is {centimeters(feedback.wanted_soft_edge)} wide."
+    :distance => "What will the shadow's edge be like when the window is twice as far away?"
     :shine => "Drag the camera until {centimeters(feedback.wanted_glare)} of the soup shines."
+    :lamp => "Put the lamp where you think it will glare."
     :black_card => "Drag the black card to remove all the glare, but keep the light on the soup at {feedback.wanted_soup_percent}% or more."
     :free => "Light a bowl for the cover."
   }

@@ -49,6 +49,8 @@ pub fn Survey.new(set: Scene) -> Survey {
   Survey { meter, readings, reflections }
 }
 
+pub fn Survey.set(self) -> Scene { @meter.tracer.set }
+
 // How many millimeters of the table have this shading. What's behind the light is dark, but it
 // isn't in anything's shadow.
 pub fn Survey.width_of(self, shading: Shading) -> Int {
@@ -58,7 +60,7 @@ pub fn Survey.width_of(self, shading: Shading) -> Int {
 pub fn Survey.is_table_with(self, shading: Shading, reading: Reading) -> Bool {
   not reading.is_on_soup()
     and reading.sight.shading() == shading
-    and @meter.tracer.set.light.faces(reading.spot)
+    and @set().light.faces(reading.spot)
 }
 
 // How many millimeters of the soup glare.

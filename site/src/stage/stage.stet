@@ -1,7 +1,7 @@
 // The side view of the set, where things are dragged.
 import ../rules/dragging { End, Grip }
 import ../rules/geometry { Point }
-import ../rules/scene { Piece, Shade }
+import ../rules/scene { Piece, Scene, Shade }
 import ../rules/vector { Vector }
 import ../studio
 import ../wording
@@ -19,8 +19,8 @@ pub view Stage() {
     <label><input type="checkbox" checked={edit @shows_beams}/>"Rays to the spot"</label>
     <label><input type="checkbox" checked={edit @shows_sightlines}/>"Traces from the camera"</label>
   </div>
-  <div class="stage" class.dragging={gestures.is_dragging}>
-    <Glow meter={studio.measured.meter}/>
+  <div class="stage" class.dragging={gestures.is_dragging} class.unlit={studio.is_light_off}>
+    if not studio.is_light_off { <Glow meter={studio.measured.meter}/> }
     <svg
       id="stage"
       viewBox="{frame.left} {-frame.top} {frame.width} {frame.height}"
@@ -34,18 +34,40 @@ pub view Stage() {
       <g transform="scale(1 -1)">
         <Table/>
         <Bowl/>
-        <Probe spot={studio.reading.spot}/>
+        if studio.example is some(example) { <Outline example={example}/> }
         <Pieces/>
-        if @shows_beams {
-          <Beams sight={studio.reading.sight}/>
-          <FillRays meter={studio.measured.meter} spot={studio.reading.spot}/>
+        if not studio.is_light_off {
+          <Probe spot={studio.reading.spot}/>
+          <Rays shows_beams={@shows_beams} shows_sightlines={@shows_sightlines}/>
         }
-        if @shows_sightlines { <Sightlines reflections={studio.measured.reflections}/> }
-        <GlareMarks reflections={studio.measured.reflections}/>
         <Handles/>
       </g>
     </svg>
   </div>
+}
+
+view Rays(shows_beams: Bool, shows_sightlines: Bool) {
+  if shows_beams {
+    <Beams sight={studio.reading.sight}/>
+    <FillRays meter={studio.measured.meter} spot={studio.reading.spot}/>
+  }
+  if shows_sightlines { <Sightlines reflections={studio.measured.reflections}/> }
+  <GlareMarks reflections={studio.measured.reflections}/>
+}
+
+// Marks where an example has its white card, or else its light.
+view Outline(example: Scene) {
+  face = example.white_card?.face() else example.light.face()
+  along = Vector.between(face.from, face.to)
+
+  <rect
+    class="example"
+    transform="translate({face.from.x} {face.from.y}) rotate({along.degrees()})"
+    y="-10"
+    width={along.length()}
+    height="20"
+    rx="6"
+  />
 }
 
 view Probe(spot: Point) {
