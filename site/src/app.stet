@@ -1,12 +1,19 @@
 import ./lessons/book { Book }
 import ./panels/controls { Controls }
 import ./panels/readouts { SetPanel, SpotPanel }
+import ./rules/geometry { Point }
 import ./stage/gestures
 import ./stage/stage { Stage }
 import ./stage/strip { Strip }
 import ./studio
 
 view Page() {
+  live to_fill: List<Point> = if studio.current == :white_card {
+    studio.bare.shadow_spots()
+  } else {
+    []
+  }
+
   <main class="spread" on.keydown.escape={gestures.cancel()}>
     <Book/>
     <div class="set dark">
@@ -14,7 +21,7 @@ view Page() {
       if studio.is_light_off {
         <p class="nothing-to-measure">"The lamp is off, so there's nothing to measure yet."</p>
       } else {
-        <Strip readings={studio.measured.readings} probed={studio.reading}/>
+        <Strip readings={studio.measured.readings} probed={studio.reading} to_fill={@to_fill}/>
         <Controls/>
       }
     </div>

@@ -27,7 +27,10 @@ pub live is_guessing = @current.asks_for_guess and @guessed_set is none
 pub live is_light_off = @is_guessing and @current == :lamp
 pub live example = if @is_guessing { none } else { @setup.example }
 
-pub live measured = Survey(@set)
+// Until the guess is made, the white card is only a plan, and has no effect on the light.
+live real_set = if @is_guessing { Scene { ..@set, white_card: none } } else { @set }
+
+pub live measured = Survey(@real_set)
 pub live reading = @measured.readings[@probe]
 
 // The setup with no cards, which is what a result is compared with.
@@ -43,6 +46,7 @@ pub live verdict: Feedback? = match @current {
   :shine => feedback.on_shine(@measured)
   :lamp => feedback.on_lamp(@as_guessed, @measured)
   :black_card => feedback.on_black_card(@measured, @bare)
+  :white_card => feedback.on_white_card(@as_guessed, @measured, @bare, @as_in_example)
   :free => none
 }
 

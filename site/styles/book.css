@@ -25,6 +25,7 @@
 .recipe em.direct { color: #8c5c00; }
 .recipe em.stopped { color: #4d5b8f; }
 .recipe em.traced { color: #17669f; }
+.recipe em.fill { color: #1b7351; }
 .recipe em.glare { color: #b02674; }
 
 .tips { display: block; }

@@ -4,7 +4,8 @@
 .strip .note { fill: var(--dim); font-size: 17px; }
 .strip .level-name { text-anchor: start; }
 .strip .level { stroke: #51463a; stroke-width: 1.5; stroke-dasharray: 3 7; }
-.soup-zone { fill: #d9542a; opacity: 0.13; }
+.zone-shadow { fill: var(--fill); opacity: 0.1; }
+.zone-soup { fill: #d9542a; opacity: 0.13; }
 .area-direct { fill: #c99a43; }
 .area-fill { fill: var(--fill); }
 .band { shape-rendering: crispEdges; }

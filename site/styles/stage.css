@@ -26,6 +26,7 @@
 .lens-rings { stroke: #77808e; stroke-width: 1.5; }
 .glass { fill: var(--sightline); }
 .board-white { fill: white; }
+.guessing .board-white { fill: rgb(255 255 255 / 0.3); stroke: white; stroke-width: 2; }
 .unlit .pane { fill: #8d8474; }
 .example { fill: none; stroke: var(--chalk); stroke-width: 2.5; stroke-dasharray: 9 7; }
 .board-black { fill: #050505; stroke: #b9b2a6; stroke-width: 1.5; }

@@ -55,7 +55,9 @@ view GuessButtons() {
         <button class="primary" on.click={studio.give_answer(answer)}>{answer.label}</button>
       }
     } else {
-      <button class="primary" on.click={studio.make_guess()}>"Switch it on"</button>
+      <button class="primary" on.click={studio.make_guess()}>
+        if studio.is_light_off { "Switch it on" } else { "Put the card there" }
+      </button>
     }
   </div>
 }

@@ -8,6 +8,7 @@ import ./lesson { Answer }
 pub const wanted_soft_edge = 250
 pub const wanted_glare = 50
 pub const wanted_soup_percent = 45
+pub const wanted_fill_percent = 12
 
 // A light that's within this many millimeters of its outline counts as being on it.
 const near_enough = 40.0
@@ -94,4 +95,17 @@ pub fn on_black_card(now: Survey, bare: Survey) -> Feedback {
   done(
     "The glare is gone, and the soup still reads {light}%. The card hides only the part of the window that was mirrored."
   )
+}
+
+pub fn on_white_card(guess: Survey, now: Survey, bare: Survey, example: Survey) -> Feedback {
+  filled = now.percent_in_shadow_of(bare)
+  var words = "Your guess lit the shadow to {guess.percent_in_shadow_of(bare)}%"
+  words.add(if now.set() == guess.set() { "." } else { ", and now it's at {filled}%." })
+  if now.width_in_view() < bare.width_in_view() { return not_yet("{words} {card_in_shot}") }
+  if now.soup_percent() < bare.soup_percent() {
+    return not_yet("{words} The card is darkening the soup.")
+  }
+
+  words.add(" Ours, at the dashed outline, gets {example.percent_in_shadow_of(bare)}%.")
+  Feedback { is_done: filled >= wanted_fill_percent, words }
 }

@@ -1,5 +1,8 @@
 import test_tabs { css, open_tab }
-import ../steps { drag, push, shown, turn_to }
+import ../rules/geometry { Point }
+import ../rules/scene { Card, Scene }
+import ../steps { drag, place, push, shown, turn_to }
+import ./lesson { Lesson }
 
 test "the window stays put until she has answered, and then shows whether she was right"
     with test_tabs {
@@ -44,4 +47,45 @@ test "a lamp that missed can be moved, but the guess is still a miss" with test_
   push(tab, "Lamp", "left", 10)
   push(tab, "Lamp", "down", 4)
   expect shown(tab, ".task h3, #feedback").starts_with("Done | Your guess missed.")
+}
+
+test "the strip shows the white card's fill only once the guess is made" with test_tabs {
+  tab = open_tab("/")
+  turn_to(tab, :white_card)
+  push(tab, "White card", "left", 2)
+  push(tab, "White card", "down", 8)
+  expect place(tab, "White card") == "45 cm right, 12.1 cm up"
+  expect shown(tab, ".cursor text") == "0%" and tab.count(css(".fill-ray, .example")) == 0
+  expect tab.attribute(css(".area-fill"), "points") == tab.attribute(css(".area-direct"), "points")
+
+  // These figures were worked out separately, by sweeping 1,500 directions from each spot.
+  tab.click("Put the card there")
+  expect shown(tab, ".cursor text") == "6%"
+  expect tab.attribute(css(".area-fill"), "points") != tab.attribute(css(".area-direct"), "points")
+  expect shown(tab, ".task h3, #feedback")
+    == "Try it | Your guess lit the shadow to 7%. Ours, at the dashed outline, gets 16%."
+  push(tab, "White card", "left", 3)
+  tab.type("White card's tilt", "-15")
+  expect shown(tab, ".task h3, #feedback")
+    .starts_with("Done | Your guess lit the shadow to 7%, and now it's at 16%.")
+}
+
+test "each of our own cards does the task, and none of the starting ones does" {
+  for setup in Lesson.white_card.setups() {
+    bare = Survey(Scene { ..setup.set, white_card: none })
+    example = Survey(setup.example else panic("each has an example"))
+    expect on_white_card(example, example, bare, example).is_done
+    expect not on_white_card(example, Survey(setup.set), bare, example).is_done
+  }
+}
+
+test "a white card that hides or darkens the soup is pointed out" {
+  bare = Survey(Scene { ..Lesson.white_card.setups()[0].set, white_card: none })
+  overhead = Card { center: Point(100, 400), tilt: 90, length: 200 }
+  hiding = Survey(Scene { ..bare.set(), white_card: overhead })
+  expect on_white_card(hiding, hiding, bare, bare).words.ends_with(card_in_shot)
+
+  before_window = Card { center: Point(-200, 121), length: 240 }
+  shading = Survey(Scene { ..bare.set(), white_card: before_window })
+  expect on_white_card(shading, shading, bare, bare).words.ends_with("darkening the soup.")
 }

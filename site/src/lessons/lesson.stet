@@ -11,6 +11,7 @@ pub table Lesson | title: Str                 | is_about_glare: Bool | asks_for_
   shine          | "Where shine comes from"   | true                 | false
   lamp           | "Where a lamp would glare" | true                 | true
   black_card     | "Cut the glare"            | true                 | false
+  white_card     | "Fill the shadow"          | false                | true
   free           | "Your own set"             | false                | false
 }
 
@@ -24,12 +25,12 @@ pub fn Lesson.next(self) -> Lesson? { Lesson.all.get(Int(self) + 1) }
 
 // Each passage frees only the pieces that it's about.
 pub table allows(lesson: Lesson, grip: Grip) -> Bool {
-  :free              | _                                  => true
-  :spot or :size     | :body(:light) or :light_end(_)     => true
-  :shine             | :body(:camera)                     => true
-  :distance or :lamp | :body(:light)                      => true
-  :black_card        | :body(:card(_)) or :card_end(_, _) => true
-  _                  | _                                  => false
+  :free                      | _                                  => true
+  :spot or :size             | :body(:light) or :light_end(_)     => true
+  :shine                     | :body(:camera)                     => true
+  :distance or :lamp         | :body(:light)                      => true
+  :black_card or :white_card | :body(:card(_)) or :card_end(_, _) => true
+  _                          | _                                  => false
 }
 
 // The example is how the team would arrange the set, and is outlined on the stage after a guess.
@@ -51,6 +52,17 @@ pub fn Lesson.setups(self) -> List<Setup> {
     ]
     :black_card => [
       setup(Point(-280, 400), 460, Point(480, 330)).with_card(:black, Point(-520, 121)),
+    ]
+    :white_card => [
+      setup(Point(-400, 300), 240, Point(100, 580), spot_x: 200)
+        .with_card(:white, Point(550, 480))
+        .with_example_card(Point(290, 105), -30),
+      setup(Point(450, 270), 160, Point(-150, 580), spot_x: -220)
+        .with_card(:white, Point(200, 500))
+        .with_example_card(Point(-340, 190), 35),
+      setup(Point(-230, 500), 120, Point(440, 460), spot_x: 180)
+        .with_card(:white, Point(-520, 121))
+        .with_example_card(Point(260, 117), 15),
     ]
     :free => [
       setup(Point(-330, 330), 300, Point(250, 490), spot_x: 200).with_card(:white, Point(380, 121)),
@@ -78,4 +90,11 @@ fn Setup.with_card(take self, shade: Shade, center: Point) -> Setup {
 
 fn Setup.with_example_light(self, center: Point) -> Setup {
   Setup { ..self, example: Scene { ..@set, light: Light { ..@set.light, center } } }
+}
+
+fn Setup.with_example_card(self, center: Point, tilt: scene.Tilt) -> Setup {
+  Setup {
+    ..self,
+    example: Scene { ..@set, white_card: Card { center, tilt, length: card_length } },
+  }
 }

@@ -67,6 +67,15 @@ pub view Passage(lesson: Lesson) {
         " land. Only the bottom of the window is mirrored, but all of it lights the soup. A black card stops every ray that touches it, so it can hide one part and leave the rest."
       </p>
     }
+    :white_card => {
+      <p>
+        "The shadow beside the bowl would print nearly black. You don't need a second lamp. A white card catches light that has gone past the dish, and "
+        <em class="fill">"scatters some back"</em> "."
+      </p>
+      <p>
+        "It can only pass on what it gets, so it has to see the light and be seen from the shadow. Drag it by its middle, and tilt it by its ends."
+      </p>
+    }
     :free => {
       <p>"Everything moves now. Before you touch a piece, say what you think will happen."</p>
       <dl class="tips">
@@ -88,6 +97,7 @@ pub fn task_of(lesson: Lesson) -> Text {
     :shine => "Drag the camera until {centimeters(feedback.wanted_glare)} of the soup shines."
     :lamp => "Put the lamp where you think it will glare."
     :black_card => "Drag the black card to remove all the glare, but keep the light on the soup at {feedback.wanted_soup_percent}% or more."
+    :white_card => "Where will the card light the shadow to an average of {feedback.wanted_fill_percent}%, without hiding or darkening the soup?"
     :free => "Light a bowl for the cover."
   }
 }

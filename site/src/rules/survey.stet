@@ -57,7 +57,7 @@ pub fn Survey.width_of(self, shading: Shading) -> Int {
   spot_width * @readings.count(reading => @is_table_with(shading, reading))
 }
 
-pub fn Survey.is_table_with(self, shading: Shading, reading: Reading) -> Bool {
+fn Survey.is_table_with(self, shading: Shading, reading: Reading) -> Bool {
   not reading.is_on_soup()
     and reading.sight.shading() == shading
     and @set().light.faces(reading.spot)
@@ -71,8 +71,18 @@ pub fn Survey.width_in_view(self) -> Int { spot_width * @reflections.count(it =>
 
 pub fn Survey.soup_percent(self) -> Int { @average_percent(reading => reading.is_on_soup()) }
 
+// The average brightness of the table that's in full shadow in another survey.
+pub fn Survey.percent_in_shadow_of(self, other: Survey) -> Int {
+  shadow = other.shadow_spots()
+  @average_percent(reading => shadow.has(reading.spot))
+}
+
+pub fn Survey.shadow_spots(self) -> List<Point> {
+  @readings.filter(reading => @is_table_with(:shadow, reading)).map(reading => reading.spot)
+}
+
 // The average brightness of the chosen spots, or 0 if there are none.
-pub fn Survey.average_percent(self, is_chosen: fn(Reading) -> Bool) -> Int {
+fn Survey.average_percent(self, is_chosen: fn(Reading) -> Bool) -> Int {
   var total = 0.0, count = 0
   for reading in @readings {
     if not is_chosen(reading) { continue }

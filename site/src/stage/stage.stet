@@ -19,7 +19,12 @@ pub view Stage() {
     <label><input type="checkbox" checked={edit @shows_beams}/>"Rays to the spot"</label>
     <label><input type="checkbox" checked={edit @shows_sightlines}/>"Traces from the camera"</label>
   </div>
-  <div class="stage" class.dragging={gestures.is_dragging} class.unlit={studio.is_light_off}>
+  <div
+    class="stage"
+    class.dragging={gestures.is_dragging}
+    class.guessing={studio.is_guessing}
+    class.unlit={studio.is_light_off}
+  >
     if not studio.is_light_off { <Glow meter={studio.measured.meter}/> }
     <svg
       id="stage"

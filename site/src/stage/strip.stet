@@ -1,6 +1,7 @@
 // The brightness strip. It lines up with the stage, so each of its cells is right under its own
 // spot.
 import ../rules/bowl
+import ../rules/geometry { Point }
 import ../rules/meter { percent }
 import ../rules/survey { Reading, spot_width }
 import ../rules/vector { Vector, rounded }
@@ -10,7 +11,7 @@ import ./frame
 const graph_height = 130.0
 const band_height = 56
 
-pub view Strip(readings: [Reading], probed: Reading) {
+pub view Strip(readings: [Reading], probed: Reading, to_fill: [Point]) {
   var is_held = false
 
   // The graph shrinks to fit a spot that's brighter than 100%.
@@ -34,14 +35,8 @@ pub view Strip(readings: [Reading], probed: Reading) {
       on.pointerup={@is_held = false}
       on.pointercancel={@is_held = false}
     >
-      <rect
-        class="soup-zone"
-        x={-bowl.soup_radius}
-        y="-170"
-        width={2 * bowl.soup_radius}
-        height="170"
-      />
-      <text class="note" y="-142">"soup"</text>
+      <Zone name="soup" left={-bowl.soup_radius} right={bowl.soup_radius}/>
+      if to_fill is [first, .., last] { <Zone name="shadow" left={first.x} right={last.x}/> }
       for level in [50, 100] {
         y = -@scale * F64(level) / 100.0
         <line class="level" x1="-600" x2="600" y1={y} y2={y}/>
@@ -59,6 +54,11 @@ pub view Strip(readings: [Reading], probed: Reading) {
       <span>"100% is a meter at the soup, facing the light."</span>
     </figcaption>
   </figure>
+}
+
+view Zone(name: Literal, left: Int, right: Int) {
+  <rect class="zone-{name}" x={left} y="-170" width={right - left} height="170"/>
+  <text class="note" x={(left + right) / 2} y="-142">{name}</text>
 }
 
 view Band(readings: [Reading]) {
