@@ -1,6 +1,7 @@
 import ./lessons/book { Book }
 import ./panels/controls { Controls }
 import ./panels/readouts { SetPanel, SpotPanel }
+import ./photo/photo { Photo }
 import ./rules/geometry { Point }
 import ./stage/gestures
 import ./stage/stage { Stage }
@@ -26,6 +27,7 @@ view Page() {
       }
     </div>
     <aside class="instruments dark">
+      <Photo survey={studio.measured} is_light_off={studio.is_light_off}/>
       if not studio.is_light_off {
         <SpotPanel reading={studio.reading}/>
         <SetPanel survey={studio.measured}/>

@@ -1,4 +1,4 @@
-// What the two canvases share.
+// What the canvases share.
 import browser
 import ./rules/vector { Vector }
 
@@ -26,6 +26,16 @@ pub fn flood(pen: Pen, blend: GlobalCompositeOperation) {
   pen.global_composite_operation = :source_over
 }
 
-// The opacity for each of several layers. A canvas has 255 levels, so this rounds up, or the layers
-// would add up to less than solid.
-pub fn share_of(layers: Int) -> F64 { F64(255.ceil_div(layers)) / 255.0 }
+// Paints a faint layer for each item, so that a pixel ends up as opaque as the share that cover it.
+pub fn add_up<T>(pen: Pen, items: [T], paint_layer: fn(T)) {
+  pen.save()
+  pen.global_composite_operation = :lighter
+  for item in items {
+    // A canvas has 255 levels, so this rounds up, or the layers would add up to less than solid.
+    pen.global_alpha = F64(255.ceil_div(items.size)) / 255.0
+    pen.begin_path()
+    paint_layer(item)
+  }
+
+  pen.restore()
+}

@@ -20,7 +20,7 @@ pub fn place(tab: BrowserTab, piece: Str) -> Text {
 pub fn shown(tab: BrowserTab, selector: Str) -> Text { tab.texts(css(selector)).join(" | ") }
 
 pub fn turn_to(tab: BrowserTab, passage: Lesson) {
-  tab.click("{Int(passage) + 1}. {passage.title}")
+  tab.click(css("[data-tip=\"{passage.title}\"]"))
 }
 
 // Moves a piece by the keyboard, 50 mm at a time.

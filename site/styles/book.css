@@ -16,6 +16,19 @@
   box-shadow: none;
   color: var(--ink);
 }
+.recipe [role="tab"] [data-tip] { display: grid; place-items: center; width: 100%; aspect-ratio: 1; }
+.finished { position: relative; }
+.finished::after {
+  content: "✓";
+  position: absolute;
+  inset: auto -0.2rem -0.25rem auto;
+  width: 0.95rem;
+  border-radius: 50%;
+  background: #3d6820;
+  color: white;
+  font-size: 0.6rem;
+  line-height: 0.95rem;
+}
 .recipe [role="tab"][aria-selected="true"] { border-color: var(--ink); background: var(--ink); color: var(--paper); }
 
 .recipe [role="tabpanel"] { display: grid; gap: 0.8rem; margin: 0; padding: 0.25rem 0 0; }

@@ -26,6 +26,10 @@
 .slider b { color: var(--chalk); font-variant-numeric: tabular-nums; }
 .slider input { width: 100%; }
 
+.photo { align-self: start; margin: 0; padding: 0.5rem; border-radius: 3px; background: var(--paper); }
+#photo { display: block; width: 100%; background: var(--night); }
+.photo figcaption { margin: 0.45rem 0 0; color: var(--ink); font: italic 0.92rem var(--font-heading); text-align: center; }
+
 .panel { display: grid; align-content: start; gap: 0.55rem; }
 .panel header { display: flex; justify-content: space-between; align-items: baseline; font-size: 0.82rem; }
 .panel h2 { color: var(--dim); font: 600 0.7rem var(--font-sans); letter-spacing: 0.09em; text-transform: uppercase; }

@@ -1,10 +1,12 @@
 // The paper side of the page, with the passages and their tasks.
 import icons { Icon }
 import widgets/tabs
+import widgets/tooltips
 import ../rules/scene { Shade }
 import ../studio
 import ./lesson { Answer, Lesson }
 import ./passage { Passage, task_of }
+import ./progress
 
 pub view Book() {
   <article class="recipe light">
@@ -16,10 +18,7 @@ pub view Book() {
       selected={studio.current}
       on.select={if value != studio.current { studio.open(value) }}
     >
-      view label(item) {
-        <span aria-hidden="true">"{Int(item) + 1}"</span>
-        <span class="sr-only">"{Int(item) + 1}. {item.title}"</span>
-      }
+      view label(item) { <PageNumber lesson={item}/> }
     </tabs.Tabs>
     <tabs.Panel id="passages">
       <h2>{studio.current.title}</h2>
@@ -27,10 +26,25 @@ pub view Book() {
       <Task/>
     </tabs.Panel>
     <Footer/>
+    <tooltips.Tooltips/>
   </article>
 }
 
+view PageNumber(lesson: Lesson) {
+  number = Int(lesson) + 1
+  is_finished = progress.has_finished(lesson)
+
+  <span class.finished={is_finished} aria-hidden="true" data-tip={lesson.title}>"{number}"</span>
+  <span class="sr-only">"{number}. {lesson.title}{if is_finished { ", done" } else { "" }}"</span>
+}
+
 view Task() {
+  task record_progress {
+    run while studio.is_done
+
+    progress.record(studio.current)
+  }
+
   <section class="task" class.done={studio.is_done} tabindex="-1">
     <h3>
       if studio.is_done {

@@ -31,7 +31,7 @@ const under_soup: List<Point> = [
   Point(42, 15),
 ]
 
-const inner_rim = Point(123, height)
+pub const inner_rim = Point(123, height)
 
 pub const china_outline: List<Point> = with_left_half(outside + [inner_rim] + under_soup)
 pub const soup_outline: List<Point> = with_left_half(under_soup)

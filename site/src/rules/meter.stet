@@ -52,6 +52,14 @@ pub fn Meter.read(self, surface: Surface) -> Brightness {
   @brightness(surface, Sight(@tracer, surface.at))
 }
 
+// The direct light that a level spot would get if only the cards could shade it.
+pub fn Meter.direct_beside_bowl(self, at: Point) -> F64 {
+  seen = @tracer.samples.filter(
+    sample => @tracer.first_card_hit(Ray.between(sample, at), one_step) is none
+  )
+  seen.sum(sample => @share_from(sample, Surface { at }))
+}
+
 pub fn Meter.fill_from(self, patch: Patch, surface: Surface) -> F64 {
   share = transfer(patch.surface, surface, nearest: patch.width / 2.0)
   if share == 0.0 { return 0.0 }

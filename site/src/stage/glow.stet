@@ -59,16 +59,10 @@ fn paint_fill(canvas: HTMLCanvasElement, meter: Meter) {
 
 // Leaves each pixel as opaque as the share of the sources that it can't see.
 fn add_shadows(pen: Pen, sources: [Point], set: Scene) {
-  pen.save()
-  pen.global_composite_operation = :lighter
-  for source in sources {
-    pen.global_alpha = painting.share_of(sources.size)
-    pen.begin_path()
+  painting.add_up(pen, sources, source => {
     for shape in shadows.cast_from(source, set) { painting.add_polygon(pen, shape) }
     pen.fill()
-  }
-
-  pen.restore()
+  })
 }
 
 fn room_pen(canvas: HTMLCanvasElement) -> Pen? {

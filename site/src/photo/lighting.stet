@@ -1,0 +1,122 @@
+// The light on the dish, in grays that the dish's colors are multiplied by. The levels come from
+// the meter. The side view has no width, so the shadows' outlines are a sketch, for a light that's
+// square.
+import browser
+import ../painting { Pen }
+import ../rules/bowl
+import ../rules/geometry { Point }
+import ../rules/meter { Meter, Surface }
+import ../rules/scene { sample_count }
+import ../rules/survey { Reading, Survey }
+import ../rules/vector { Vector, rounded }
+import ./lens
+
+pub fn paint(pen: Pen, survey: Survey) {
+  paint_table(pen, survey)
+  paint_bowl(pen, survey.meter)
+  paint_soup(pen, survey)
+}
+
+// A sample of the light, at a place on the plane and a height above the table.
+data Source { at: Vector, height: F64 }
+
+fn sources(survey: Survey) -> List<Source> {
+  List.filled_by(sample_count, i => {
+    sample = survey.meter.tracer.samples[i]
+
+    // Stepping by 7 gives each sample a column of its own.
+    across =
+      ((F64(i * 7 % sample_count) + 0.5) / F64(sample_count) - 0.5) * F64(survey.set().light.size)
+
+    // A sample that's below the rim casts an endless shadow, for which a very long one will do.
+    Source { at: Vector(across, F64(sample.x)), height: F64(max(sample.y, bowl.height + 5)) }
+  })
+}
+
+// Adds the circle that a ring of the bowl casts on the plane at the given height.
+fn add_cast_ring(pen: Pen, source: Source, ring: Vector, plane: F64) {
+  growth = (source.height - plane) / (source.height - ring.y)
+  lens.add_circle(pen, source.at * (1.0 - growth), ring.x * growth)
+}
+
+fn paint_table(pen: Pen, survey: Survey) {
+  lens.draw_at_height(pen, survey.set().camera, 0.0)
+  rings = lens.rings()
+  painting.add_up(pen, sources(survey), source => {
+    for ring in rings { add_cast_ring(pen, source, ring, 0.0) }
+    pen.fill()
+  })
+
+  light_around_shadows(pen, survey.meter, survey.readings.filter(it => not it.is_on_soup()))
+}
+
+fn paint_soup(pen: Pen, survey: Survey) {
+  lens.clip_to_soup(pen, survey.set().camera)
+  pen.clear_rect(-200, -200, 400, 400)
+  painting.add_up(pen, sources(survey), source => {
+    pen.rect(-200, -200, 400, 400)
+    add_cast_ring(pen, source, Vector.to(bowl.inner_rim), F64(bowl.soup_level))
+    pen.fill(:evenodd)
+  })
+
+  light_around_shadows(pen, survey.meter, survey.readings.filter(it => it.is_on_soup()))
+  pen.restore()
+}
+
+// Direct light goes wherever the shadows have left the canvas clear, and the card's fill goes
+// everywhere.
+fn light_around_shadows(pen: Pen, meter: Meter, readings: [Reading]) {
+  direct = pen.create_linear_gradient(0, -1000, 0, 1000)
+  fill = pen.create_linear_gradient(0, -1000, 0, 1000)
+  for reading in readings {
+    offset = F64(reading.spot.x + 1000) / 2000.0
+    shaded = tone(reading.brightness.fill)
+    lit = tone(reading.brightness.fill + meter.direct_beside_bowl(reading.spot))
+    direct.add_color_stop(offset, gray(lit - shaded))
+    fill.add_color_stop(offset, gray(shaded))
+  }
+
+  pen.fill_style = direct
+  painting.flood(pen, :source_out)
+  pen.fill_style = fill
+  painting.flood(pen, :lighter)
+}
+
+fn paint_bowl(pen: Pen, meter: Meter) {
+  camera = meter.tracer.set.camera
+  for ring in lens.rings() {
+    lens.trace_disk(pen, camera, ring.x, ring.y)
+    facing = (ring - Vector(0.0, F64(bowl.soup_level))).with_length(1.0)
+    shade_across(pen, meter, Surface { at: (ring + Vector(3.0, 0.0)).nearest_point(), facing })
+  }
+
+  // The last ring is the top of the rim.
+  shade_across(pen, meter, Surface { at: Point(bowl.radius, bowl.height + 1) })
+  lens.trace_opening(pen, camera)
+  shade_across(pen, meter, Surface {
+    at: Point(bowl.soup_radius, bowl.height - 8),
+    facing: Vector(-0.96, 0.28),
+  })
+}
+
+// Fills the path, blending from a surface on the right of the bowl to its twin on the left.
+fn shade_across(pen: Pen, meter: Meter, right: Surface) {
+  left = Surface {
+    at: Point(-right.at.x, right.at.y),
+    facing: Vector(-right.facing.x, right.facing.y),
+  }
+
+  blend = pen.create_linear_gradient(0, left.at.x, 0, right.at.x)
+  blend.add_color_stop(0, gray(tone(meter.read(left).total())))
+  blend.add_color_stop(1, gray(tone(meter.read(right).total())))
+  pen.fill_style = blend
+  pen.fill()
+}
+
+// Like film, this rolls off toward white, and leaves a little detail where there's no light.
+fn tone(brightness: F64) -> F64 { (1.0 - (-3.4 * brightness - 0.07).exp()).sqrt() }
+
+fn gray(level: F64) -> Text {
+  byte = rounded(level * 255.0)
+  "rgb({byte} {byte} {byte})"
+}
