@@ -33,17 +33,30 @@ fn sources(survey: Survey) -> List<Source> {
   })
 }
 
-// Adds the circle that a ring of the bowl casts on the plane at the given height.
-fn add_cast_ring(pen: Pen, source: Source, ring: Vector, plane: F64) {
-  growth = (source.height - plane) / (source.height - ring.y)
-  lens.add_circle(pen, source.at * (1.0 - growth), ring.x * growth)
+data Circle { center: Vector, radius: F64 }
+
+// The circle that a ring of the bowl casts on the plane at the given height.
+fn cast(ring: Point, source: Source, plane: Int) -> Circle {
+  growth = (source.height - F64(plane)) / (source.height - F64(ring.y))
+  Circle { center: source.at * (1.0 - growth), radius: F64(ring.x) * growth }
+}
+
+// Wraps the rings' circles in one outline, which is much quicker to fill than a heap of them.
+fn bowl_shadow(source: Source) -> List<Vector> {
+  circles = bowl.outside.map(ring => cast(ring, source, 0))
+  List.filled_by(60, i => {
+    angle = F64(i * 6).to_radians()
+    outward = Vector(angle.cos(), angle.sin())
+    furthest =
+      circles.max_by(it => it.center.dot(outward) + it.radius) else panic("the bowl has rings")
+    furthest.center + outward * furthest.radius
+  })
 }
 
 fn paint_table(pen: Pen, survey: Survey) {
   lens.draw_at_height(pen, survey.set().camera, 0.0)
-  rings = lens.rings()
   painting.add_up(pen, sources(survey), source => {
-    for ring in rings { add_cast_ring(pen, source, ring, 0.0) }
+    painting.add_polygon(pen, bowl_shadow(source))
     pen.fill()
   })
 
@@ -55,7 +68,8 @@ fn paint_soup(pen: Pen, survey: Survey) {
   pen.clear_rect(-200, -200, 400, 400)
   painting.add_up(pen, sources(survey), source => {
     pen.rect(-200, -200, 400, 400)
-    add_cast_ring(pen, source, Vector.to(bowl.inner_rim), F64(bowl.soup_level))
+    opening = cast(bowl.inner_rim, source, bowl.soup_level)
+    lens.add_circle(pen, opening.center, opening.radius)
     pen.fill(:evenodd)
   })
 

@@ -26,7 +26,7 @@ pub view Photo(survey: Survey, is_light_off: Bool) {
       role="img"
       aria-label={describe(survey, is_light_off)}
     ></canvas>
-    <canvas id="photo-light" width="640" height="640" hidden></canvas>
+    <canvas id="photo-light" width="400" height="400" hidden></canvas>
     <figcaption>"A sketch of what the camera sees"</figcaption>
   </figure>
 }
@@ -53,7 +53,7 @@ fn paint(survey: Survey, is_light_off: Bool) {
   dish.paint(pen, survey.set().camera)
   pen.reset_transform()
   pen.global_composite_operation = :multiply
-  pen.draw_image(light_pen.canvas, 0, 0)
+  pen.draw_image(light_pen.canvas, 0, 0, pen.canvas.width, pen.canvas.height)
   pen.global_composite_operation = :source_over
   if not is_light_off { paint_glare(pen, survey) }
   paint_cards_in_shot(pen, survey)

@@ -19,8 +19,8 @@ pub view Glow(meter: Meter) {
     paint_fill(document.element("canvas#fill-glow"), meter)
   }
 
-  <canvas id="direct-glow" width="1240" height="716" aria-hidden="true"></canvas>
-  <canvas id="fill-glow" width="620" height="358" aria-hidden="true"></canvas>
+  <canvas id="direct-glow" width="930" height="537" aria-hidden="true"></canvas>
+  <canvas id="fill-glow" width="310" height="179" aria-hidden="true"></canvas>
 }
 
 fn paint_direct(canvas: HTMLCanvasElement, meter: Meter) {
