@@ -16,9 +16,11 @@
   --dim: #b0a492;
   --rule: #383027;
 
-  /* Each kind of ray keeps its color everywhere on the page. */
+  /* Each kind of ray and mark keeps its color everywhere on the page. */
   --direct: #ffcb5c;
   --stopped: #aab8e6;
+  --shadow: #5a67a8;
+  --soft-edge: #ec8f4e;
   --fill: #8fe3c0;
   --sightline: #7cc8ff;
   --glare: #ff9ad5;

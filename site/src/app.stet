@@ -10,7 +10,7 @@ import ./studio
 
 view Page() {
   live to_fill: List<Point> = if studio.current == :white_card {
-    studio.bare.shadow_spots()
+    studio.bare.table_with(:shadow)
   } else {
     []
   }

@@ -1,5 +1,5 @@
 .recipe h1 { color: #a63a18; font-size: 1.2rem; font-style: italic; font-weight: 600; letter-spacing: 0; }
-.recipe h2 { font: 700 1.8rem / 1.1 var(--font-heading); letter-spacing: -0.01em; }
+.recipe h2 { margin: 0; font: 700 1.8rem / 1.1 var(--font-heading); letter-spacing: -0.01em; }
 
 .recipe [role="tablist"] { display: flex; gap: 0.3rem; overflow: visible; border: 0; box-shadow: none; }
 .recipe [role="tab"] {
@@ -38,14 +38,15 @@
 .recipe em.direct { color: #8c5c00; }
 .recipe em.stopped { color: #4d5b8f; }
 .recipe em.traced { color: #17669f; }
+.recipe em.soft { color: #ad4f0e; }
 .recipe em.fill { color: #1b7351; }
 .recipe em.glare { color: #b02674; }
 
-.tips { display: block; }
+.tips { display: block; margin: 0; font-size: 1rem; line-height: 1.3; }
 .tips dt { color: var(--ink); font-size: inherit; font-weight: 700; }
 .tips dd { margin: 0 0 0.4rem; }
 
-.task { display: grid; gap: 0.55rem; padding: 0.9rem 1rem; border: 1px solid #dccdb2; border-radius: 0.6rem; background: #fffcf5; transition: background 0.3s; }
+.task { display: grid; margin: 0.35rem 0 0; gap: 0.55rem; padding: 0.9rem 1rem; border: 1px solid #dccdb2; border-radius: 0.6rem; background: #fffcf5; transition: background 0.3s; }
 .task h3 { display: flex; align-items: center; gap: 0.3rem; height: 1rem; color: #a63a18; font: 700 0.72rem var(--font-sans); letter-spacing: 0.09em; text-transform: uppercase; }
 .task > p:first-of-type { font-weight: 600; }
 .task.done { border-color: #9dbb83; background: #eef5e1; }

@@ -17,9 +17,11 @@
 .strip strong { color: var(--chalk); }
 .key::before { content: ""; display: inline-block; width: 0.7em; height: 0.7em; margin-right: 0.4em; border-radius: 2px; }
 .key-direct::before { background: #c99a43; }
+.key-shadow::before { background: var(--shadow); }
+.key-soft-edge::before { background: var(--soft-edge); }
 .key-fill::before { background: var(--fill); }
 
-.nothing-to-measure { display: grid; place-items: center; aspect-ratio: 1240 / 232; background: #201b16; color: var(--dim); }
+.nothing-to-measure { display: grid; place-items: center; aspect-ratio: 1240 / 282; background: #201b16; color: var(--dim); }
 
 .controls { display: grid; grid-template-columns: repeat(auto-fit, minmax(min(13rem, 45%), 1fr)); gap: 0.5rem 1.75rem; margin-top: 1rem; }
 .slider { display: flex; flex-wrap: wrap; justify-content: space-between; align-content: end; gap: 0 0.5rem; color: var(--dim); font-size: 0.82rem; font-weight: 400; }

@@ -1,5 +1,6 @@
 .ray-switches { display: flex; gap: 1.25rem; margin-bottom: 0.5rem; }
-.ray-switches label { color: var(--dim); font-size: 0.82rem; }
+.ray-switches > span { margin-left: auto; }
+.ray-switches > * { color: var(--dim); font-size: 0.82rem; }
 
 /* Lengths inside the drawing are the room's millimeters. */
 .stage { position: relative; overflow: hidden; border-radius: 0.75rem 0.75rem 0 0; background: var(--room); }
@@ -34,7 +35,7 @@
 .movable, .handle { cursor: grab; outline: none; }
 .dragging, .dragging * { cursor: grabbing; }
 .fixed { pointer-events: none; }
-.movable .grab-area { stroke: rgb(255 255 255 / 0.22); stroke-width: 1.5; stroke-dasharray: 3 7; }
+.movable .grab-area { stroke: rgb(255 255 255 / 0.35); stroke-width: 2; stroke-dasharray: 3 7; }
 .movable:hover .grab-area { fill: rgb(255 255 255 / 0.06); }
 .movable:focus-visible .grab-area { stroke: var(--chalk); stroke-width: 3; stroke-dasharray: 8 6; }
 .knob { fill: var(--night); stroke: var(--chalk); stroke-width: 3; }
@@ -50,6 +51,8 @@
 .fill-ray { stroke: var(--fill); stroke-width: 1.6; opacity: 0.85; }
 .sightline { stroke: var(--sightline); stroke-width: 1; opacity: 0.4; }
 .sightline.glaring { stroke: var(--glare); stroke-width: 1.5; opacity: 0.9; }
+.mark-shadow { stroke: var(--shadow); stroke-width: 10; }
+.mark-soft-edge { stroke: var(--soft-edge); stroke-width: 10; }
 .wedge { fill: var(--sightline); opacity: 0.13; }
 .glare-marks { fill: white; shape-rendering: crispEdges; filter: drop-shadow(0 0 7px var(--glare)); }
 .sample { fill: var(--direct); }
@@ -58,4 +61,6 @@
 @media (max-width: 40rem) {
   .stage text { font-size: 34px; }
   .stage .scale { font-size: 28px; }
+  .beam, .fill-ray { stroke-width: 2.4; }
+  .knob { r: 15px; stroke-width: 5; }
 }

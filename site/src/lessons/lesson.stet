@@ -38,7 +38,7 @@ pub data Setup { set: Scene, spot_x: Int, example: Scene? = none }
 
 pub fn Lesson.setups(self) -> List<Setup> {
   match self {
-    :spot => [setup(Point(-330, 330), 300, Point(250, 490), spot_x: 320)]
+    :spot => [setup(Point(-330, 330), 300, Point(20, 590), spot_x: 320)]
     :size => [setup(Point(-300, 420), 40, Point(20, 590), spot_x: 285)]
     :distance => [
       setup(Point(-190, 310), 240, Point(500, 260), spot_x: 260)

@@ -24,7 +24,7 @@ pub view Passage(lesson: Lesson) {
       </p>
       <p>
         "A big light sinks behind the rim slowly, as the sun does behind a hill. The stretch of table that sees only part of it is the shadow's "
-        <em>"soft edge"</em> "."
+        <em class="soft">"soft edge"</em> ", which is marked in orange."
       </p>
     }
     :distance => {

@@ -29,12 +29,14 @@ pub view SetPanel(survey: Survey) {
     <h2>"Across the set"</h2>
     <dl class="figures">
       <div>
-        <dt>"Full shadow"</dt><dd id="full-shadow">{centimeters(survey.width_of(:shadow))}</dd>
+        <dt class="key key-shadow">"Full shadow"</dt>
+        <dd id="full-shadow">{centimeters(survey.width_of(:shadow))}</dd>
       </div>
       <div>
-        <dt>"Soft edge"</dt><dd id="soft-edge">{centimeters(survey.width_of(:soft_edge))}</dd>
+        <dt class="key key-soft-edge">"Soft edge"</dt>
+        <dd id="soft-edge">{centimeters(survey.width_of(:soft_edge))}</dd>
       </div>
-      <div><dt>"Light on the soup"</dt><dd id="soup-light">"{survey.soup_percent()}%"</dd></div>
+      <div><dt>"Light on the soup"</dt><dd>"{survey.soup_percent()}%"</dd></div>
       <div><dt>"Glare on the soup"</dt><dd id="glare">{centimeters(survey.glare_width())}</dd></div>
     </dl>
   </section>

@@ -28,10 +28,13 @@ test "a smaller light trades soft edge for full shadow" {
   // On each side, the last sample just grazes the rim from 135, and the first clears it after 210.
   expect shown(tab, "#full-shadow, #soft-edge") == "1 cm | 15 cm"
   tab.type("Size of the light", "40")
+  expect tab.attribute(css(".mark-soft-edge"), "d")
+    == "M-177.5 -5h5M-172.5 -5h5M167.5 -5h5M172.5 -5h5"
+  expect tab.count(css(`.mark-shadow[d^="M-167.5 "][d$="M162.5 -5h5"]`)) == 1
 
   // The soup's average is 350 / hypot(350, 117) of the reading at its middle. From the camera at
-  // (250, 490), the lamp is mirrored beyond x = 106, which leaves two spots.
-  expect shown(tab, ".figures dd") == "7 cm | 2 cm | 95% | 1 cm"
+  // (20, 590), the lamp is mirrored in the five spots from 0 to 20.
+  expect shown(tab, ".figures dd") == "7 cm | 2 cm | 95% | 2.5 cm"
 }
 
 test "the strip shows each spot's brightness under it" {
@@ -46,5 +49,5 @@ test "the strip shows each spot's brightness under it" {
   expect shown(tab, ".cursor text") == "41%"
   expect tab.attribute(css(`.band [x="327.5"]`), "fill") == "hsl(38 45% 63%)"
   expect tab.attribute(css(`.band [x="147.5"]`), "fill") == "hsl(38 45% 3%)"
-  expect tab.count(css(`.area-direct[points*=" 330.0,-53.0 "][points*=" 0.0,-130.0 "]`)) == 1
+  expect tab.count(css(`.area-direct[points*=" 330.0,-73.4 "][points*=" 0.0,-180.0 "]`)) == 1
 }

@@ -12,7 +12,7 @@ pub const room_height = 640
 const working_distance = 240.0
 
 const camera_radius = 40
-const lowest_camera = 130
+const lowest_camera = 180
 const card_clearance = 6
 
 pub fn move(edit set: Scene, piece: Piece, to: Point) {

@@ -51,7 +51,7 @@ test "nothing leaves the room or enters the dish" (changes: List<Change>) {
       expect not bowl.edges.any(edge => crosses(face, edge))
     }
 
-    expect set.camera.x.abs() <= 560 and 130 <= set.camera.y <= 600
+    expect set.camera.x.abs() <= 560 and 180 <= set.camera.y <= 600
     expect not is_too_near(set.camera) and not is_too_near(set.light.center)
   }
 }

@@ -51,17 +51,18 @@ pub fn Survey.new(set: Scene) -> Survey {
 
 pub fn Survey.set(self) -> Scene { @meter.tracer.set }
 
-// How many millimeters of the table have this shading. What's behind the light is dark, but it
-// isn't in anything's shadow.
-pub fn Survey.width_of(self, shading: Shading) -> Int {
-  spot_width * @readings.count(reading => @is_table_with(shading, reading))
+// The spots of the table that have this shading. What's behind the light is dark, but it isn't in
+// anything's shadow.
+pub fn Survey.table_with(self, shading: Shading) -> List<Point> {
+  light = @set().light
+  @readings.filter_map(reading => {
+    if reading.is_on_soup() or not light.faces(reading.spot) { return none }
+    if reading.sight.shading() == shading { some(reading.spot) } else { none }
+  })
 }
 
-fn Survey.is_table_with(self, shading: Shading, reading: Reading) -> Bool {
-  not reading.is_on_soup()
-    and reading.sight.shading() == shading
-    and @set().light.faces(reading.spot)
-}
+// How many millimeters of the table have this shading.
+pub fn Survey.width_of(self, shading: Shading) -> Int { spot_width * @table_with(shading).size }
 
 // How many millimeters of the soup glare.
 pub fn Survey.glare_width(self) -> Int { spot_width * @reflections.count(it => it.is_glare()) }
@@ -73,12 +74,8 @@ pub fn Survey.soup_percent(self) -> Int { @average_percent(reading => reading.is
 
 // The average brightness of the table that's in full shadow in another survey.
 pub fn Survey.percent_in_shadow_of(self, other: Survey) -> Int {
-  shadow = other.shadow_spots()
+  shadow = other.table_with(:shadow)
   @average_percent(reading => shadow.has(reading.spot))
-}
-
-pub fn Survey.shadow_spots(self) -> List<Point> {
-  @readings.filter(reading => @is_table_with(:shadow, reading)).map(reading => reading.spot)
 }
 
 // The average brightness of the chosen spots, or 0 if there are none.

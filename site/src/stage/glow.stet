@@ -48,7 +48,14 @@ fn paint_fill(canvas: HTMLCanvasElement, meter: Meter) {
   strength = meter.patches.sum(patch => patch.glow * patch.width) / F64(card.length)
   add_shadows(pen, meter.patches.map(patch => patch.surface.at), meter.tracer.set)
   pen.translate(card.center.x, card.center.y)
-  halo = pen.create_radial_gradient(0, 0, 0, 0, 0, 220 + card.length)
+
+  // The halo leans out from whichever side is lit.
+  var lean = Vector(0.0, 0.0)
+  for patch in meter.patches {
+    lean += patch.surface.facing * (200.0 / F64(meter.patches.size))
+  }
+
+  halo = pen.create_radial_gradient(0, 0, 0, lean.x, lean.y, 200 + card.length / 2)
   for (offset, opacity) in [(0.0, 0.7), (0.4, 0.3), (1.0, 0.0)] {
     halo.add_color_stop(offset, "rgb(225 255 240 / {(opacity * strength).to_fixed(3)})")
   }

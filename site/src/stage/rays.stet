@@ -2,7 +2,7 @@
 import ../rules/glare { Reflection }
 import ../rules/geometry { Point }
 import ../rules/meter { Meter, Surface }
-import ../rules/survey { spot_width }
+import ../rules/survey { Survey, spot_width }
 import ../rules/sight { Sight }
 import ../rules/vector { Vector }
 import ./frame
@@ -59,6 +59,16 @@ pub view GlareMarks(reflections: [Reflection]) {
       <rect x={F64(spot.x) - F64(spot_width) / 2.0} y={spot.y - 6} width={spot_width} height="8"/>
     }
   </g>
+}
+
+// Colors the edge of the table, to show which stretches the figures measure.
+pub view ShadowMarks(survey: Survey) {
+  <path class="mark-shadow" d={dashes(survey.table_with(:shadow))}/>
+  <path class="mark-soft-edge" d={dashes(survey.table_with(:soft_edge))}/>
+}
+
+fn dashes(spots: [Point]) -> Text {
+  spots.map(spot => "M{F64(spot.x) - F64(spot_width) / 2.0} -5h{spot_width}").join("")
 }
 
 fn corners(reflection: Reflection) -> List<Vector> {

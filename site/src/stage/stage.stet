@@ -9,7 +9,7 @@ import ./frame
 import ./gestures
 import ./glow { Glow }
 import ./props { Bowl, CameraProp, CardProp, LightProp, Table }
-import ./rays { Beams, FillRays, GlareMarks, Sightlines }
+import ./rays { Beams, FillRays, GlareMarks, ShadowMarks, Sightlines }
 
 pub view Stage() {
   var shows_beams = not studio.current.is_about_glare
@@ -18,6 +18,7 @@ pub view Stage() {
   <div class="ray-switches">
     <label><input type="checkbox" checked={edit @shows_beams}/>"Rays to the spot"</label>
     <label><input type="checkbox" checked={edit @shows_sightlines}/>"Traces from the camera"</label>
+    <span class="wide-only">"Drag anything with a dotted border."</span>
   </div>
   <div
     class="stage"
@@ -42,6 +43,7 @@ pub view Stage() {
         if studio.example is some(example) { <Outline example={example}/> }
         <Pieces/>
         if not studio.is_light_off {
+          <ShadowMarks survey={studio.measured}/>
           <Probe spot={studio.reading.spot}/>
           <Rays shows_beams={@shows_beams} shows_sightlines={@shows_sightlines}/>
         }

@@ -8,7 +8,8 @@ import ../rules/vector { Vector, rounded }
 import ../studio
 import ./frame
 
-const graph_height = 130.0
+const graph_height = 180.0
+const top = -220
 const band_height = 56
 
 pub view Strip(readings: [Reading], probed: Reading, to_fill: [Point]) {
@@ -24,7 +25,7 @@ pub view Strip(readings: [Reading], probed: Reading, to_fill: [Point]) {
   <figure class="strip">
     <svg
       id="strip"
-      viewBox="{frame.left} -170 {frame.width} 232"
+      viewBox="{frame.left} {top} {frame.width} {band_height + 6 - top}"
       role="img"
       aria-label="Brightness along the table and the soup"
       on.pointerdown={
@@ -57,8 +58,8 @@ pub view Strip(readings: [Reading], probed: Reading, to_fill: [Point]) {
 }
 
 view Zone(name: Literal, left: Int, right: Int) {
-  <rect class="zone-{name}" x={left} y="-170" width={right - left} height="170"/>
-  <text class="note" x={(left + right) / 2} y="-142">{name}</text>
+  <rect class="zone-{name}" x={left} y={top} width={right - left} height={-top}/>
+  <text class="note" x={(left + right) / 2} y={top + 28}>{name}</text>
 }
 
 view Band(readings: [Reading]) {
@@ -87,8 +88,8 @@ view Cursor(reading: Reading, scale: F64) {
 }
 
 fn area(readings: [Reading], scale: F64, share_of: fn(Reading) -> F64) -> Text {
-  top = readings.map(reading => Vector(F64(reading.spot.x), -scale * share_of(reading)))
-  "-600,0 {frame.through(top)} 600,0"
+  curve = readings.map(reading => Vector(F64(reading.spot.x), -scale * share_of(reading)))
+  "-600,0 {frame.through(curve)} 600,0"
 }
 
 // The eye is most sensitive in the dark, so a square root looks about right.
