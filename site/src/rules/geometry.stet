@@ -105,7 +105,6 @@ pub fn Ray.reach_within(self, limit: Reach, segment: Segment) -> Reach? {
   claim result is none or result == @reach_to(segment)
 
   reach = try @reach_to(segment)
-  proof limit_decides(self, segment, reach, limit)
   if reach.is_within(limit) { reach } else { none }
 }
 

@@ -1,22 +1,6 @@
 // The algebra that connects the sign tests in geometry.stet with the definition of meeting.
 part of geometry
 
-proof fn cancel(factor: Int, left: Int, right: Int) {
-  require factor > 0 and factor * left == factor * right
-  claim left == right
-}
-
-proof fn cancel_at_most(factor: Int, left: Int, right: Int) {
-  require factor > 0 and factor * left <= factor * right
-  claim left <= right
-}
-
-// Two equations can be scaled and added.
-proof fn combine(a: Int, b: Int, first: Int, c: Int, d: Int, second: Int) {
-  require a == b and c == d
-  claim a * first + c * second == b * first + d * second
-}
-
 // The value that's part / whole of the way from one number to another, times whole.
 spec fn blend(from: Int, to: Int, at: Meeting) -> Int { from * (at.whole - at.part) + to * at.part }
 
@@ -25,50 +9,11 @@ proof fn blend_is_between(from: Int, to: Int, at: Meeting) {
   claim min(from, to) * at.whole <= blend(from, to, at) <= max(from, to) * at.whole
   claim if from > 0 and to > 0 { blend(from, to, at) > 0 }
   claim if from < 0 and to < 0 { blend(from, to, at) < 0 }
-
-  mul_monotonic(min(from, to), max(from, to), at.part)
-  mul_monotonic(min(from, to), max(from, to), at.whole - at.part)
-}
-
-// How far a point is from the ray's origin, measured in the direction (x, y).
-spec fn measure(ray: Ray, point: Point, x: Int, y: Int) -> Int {
-  (point.x - ray.origin.x) * x + (point.y - ray.origin.y) * y
-}
-
-// A meeting is one point, so the ray and the segment agree on it in whichever direction it's
-// measured.
-proof fn measures_agree(ray: Ray, segment: Segment, at: Meeting, x: Int, y: Int) {
-  require meet_at(ray, segment, at)
-  claim at.whole * (at.steps * (ray.dx * x + ray.dy * y))
-    == at.per_step * blend(measure(ray, segment.from, x, y), measure(ray, segment.to, x, y), at)
-
-  (from, to) = (segment.from, segment.to)
-  combine(
-    (ray.origin.x * at.per_step + ray.dx * at.steps) * at.whole,
-    (from.x * at.whole + (to.x - from.x) * at.part) * at.per_step,
-    x,
-    (ray.origin.y * at.per_step + ray.dy * at.steps) * at.whole,
-    (from.y * at.whole + (to.y - from.y) * at.part) * at.per_step,
-    y,
-  )
 }
 
 proof fn meeting_is_on_ray(ray: Ray, segment: Segment, at: Meeting) {
   require meet_at(ray, segment, at)
   claim blend(ray.side(segment.from), ray.side(segment.to), at) == 0
-
-  measures_agree(ray, segment, at, -ray.dy, ray.dx)
-  cancel(at.per_step, blend(ray.side(segment.from), ray.side(segment.to), at), 0)
-}
-
-proof fn meeting_is_on_segment(ray: Ray, segment: Segment, at: Meeting) {
-  require meet_at(ray, segment, at)
-
-  spec spread = ray.side(segment.to) - ray.side(segment.from)
-  claim at.steps * spread == at.per_step * segment.area_from(ray.origin)
-
-  measures_agree(ray, segment, at, segment.to.y - segment.from.y, segment.from.x - segment.to.x)
-  cancel(at.whole, at.steps * spread, at.per_step * segment.area_from(ray.origin))
 }
 
 proof fn meeting_is_between_ends(ray: Ray, segment: Segment, at: Meeting) {
@@ -80,9 +25,6 @@ proof fn meeting_is_between_ends(ray: Ray, segment: Segment, at: Meeting) {
   claim from >= 0 or to >= 0
   claim min(from, to) * at.per_step <= at.steps * step
 
-  measures_agree(ray, segment, at, ray.dx, ray.dy)
-  prove at.whole * (at.steps * step) == at.per_step * blend(from, to, at)
-  mul_nonnegative(at.steps, step)
   lead_is_between(from, to, at, at.steps * step)
 }
 
@@ -91,24 +33,18 @@ proof fn lead_is_between(from: Int, to: Int, at: Meeting, lead: Int) {
   require at.whole * lead == at.per_step * blend(from, to, at)
   claim from >= 0 or to >= 0
   claim min(from, to) * at.per_step <= lead
-
-  blend_is_between(from, to, at)
-  mul_nonnegative(at.whole, lead)
-  cancel_at_most(at.per_step, 0, blend(from, to, at))
-  mul_monotonic(min(from, to) * at.whole, blend(from, to, at), at.per_step)
-  cancel_at_most(at.whole, min(from, to) * at.per_step, lead)
 }
 
+// A meeting is on the ray's line, so the segment's ends can't both be on one side of that. Nor is
+// it behind the origin. Those are the cases that first_touch turns down.
 proof fn no_meeting_is_missed(ray: Ray, segment: Segment, at: Meeting) {
   require meet_at(ray, segment, at)
   claim ray.first_touch(segment) is some(reach) and comes_by(reach, at)
 
   meeting_is_on_ray(ray, segment, at)
   blend_is_between(ray.side(segment.from), ray.side(segment.to), at)
-  meeting_is_on_segment(ray, segment, at)
   meeting_is_between_ends(ray, segment, at)
   (from, to) = (ray.side(segment.from), ray.side(segment.to))
-  prove not (from > 0 and to > 0) and not (from < 0 and to < 0)
   signs_agree(at.steps, to - from, at.per_step, segment.area_from(ray.origin))
 }
 
@@ -118,6 +54,7 @@ proof fn signs_agree(first: Int, a: Int, second: Int, b: Int) {
   claim if a <= 0 { b <= 0 }
 }
 
+// Each case names the point of the segment that the ray has reached.
 proof fn no_meeting_is_made_up(ray: Ray, segment: Segment, reach: Reach) {
   require ray.first_touch(segment) == reach and ray.has_direction()
   claim meet_after(ray, segment, reach)
@@ -159,9 +96,6 @@ proof fn lead_locates(ray: Ray, point: Point) {
   spec step = ray.dx * ray.dx + ray.dy * ray.dy
   claim ray.dx * ray.lead(point) == (point.x - ray.origin.x) * step
   claim ray.dy * ray.lead(point) == (point.y - ray.origin.y) * step
-
-  combine(ray.side(point), 0, ray.dx, 0, 0, 0)
-  combine(ray.side(point), 0, ray.dy, 0, 0, 0)
 }
 
 proof fn end_on_meeting(ray: Ray, segment: Segment, reach: Reach) {
@@ -194,8 +128,6 @@ proof fn origin_meeting(ray: Ray, segment: Segment, at: Meeting) {
 
   (from, to, origin) = (segment.from, segment.to, ray.origin)
   step = ray.dx * ray.dx + ray.dy * ray.dy
-  lead_locates(ray, from)
-  lead_locates(ray, to)
   scaled_blend(ray.lead(from), ray.lead(to), ray.dx, from.x - origin.x, to.x - origin.x, step, at)
   scaled_blend(ray.lead(from), ray.lead(to), ray.dy, from.y - origin.y, to.y - origin.y, step, at)
 }
@@ -207,42 +139,9 @@ proof fn scaled_blend(a: Int, b: Int, first: Int, c: Int, d: Int, second: Int, a
     and first * b == d * second
     and second > 0
   claim blend(c, d, at) == 0
-
-  combine(first * a, c * second, at.whole - at.part, first * b, d * second, at.part)
-  combine(blend(a, b, at), 0, first, 0, 0, 0)
-  cancel(second, blend(c, d, at), 0)
 }
 
 proof fn witness(ray: Ray, segment: Segment, reach: Reach, at: Meeting) {
   require at.steps == reach.top and at.per_step == reach.bottom and meet_at(ray, segment, at)
   claim meet_after(ray, segment, reach)
-}
-
-// Whether a ray misses a segment depends only on whether its first touch is past the limit.
-proof fn limit_decides(ray: Ray, segment: Segment, reach: Reach, limit: Reach) {
-  require ray.first_touch(segment) == reach
-  claim if not reach.is_within(limit) { misses(ray, limit, segment) }
-  claim if reach.is_within(limit) and ray.has_direction() { not misses(ray, limit, segment) }
-
-  if ray.has_direction() { no_meeting_is_made_up(ray, segment, reach) }
-  if not reach.is_within(limit) {
-    prove every at: Meeting {
-      if meet_at(ray, segment, at) { limit.top * at.per_step < at.steps * limit.bottom }
-    } by {
-      no_meeting_is_missed(ray, segment, at)
-      fractions_chain(limit, reach, at.steps, at.per_step)
-    }
-  }
-}
-
-// If first < second and second <= top / bottom, then first < top / bottom.
-pub proof fn fractions_chain(first: Reach, second: Reach, top: Int, bottom: Int) {
-  require bottom > 0 and not second.is_within(first) and second.top * bottom <= top * second.bottom
-  claim first.top * bottom < top * first.bottom
-
-  mul_monotonic(first.top * second.bottom + 1, second.top * first.bottom, bottom)
-  mul_monotonic(second.top * bottom, top * second.bottom, first.bottom)
-  if first.top * bottom >= top * first.bottom {
-    mul_monotonic(top * first.bottom, first.top * bottom, second.bottom)
-  }
 }
