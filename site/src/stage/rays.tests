@@ -21,3 +21,28 @@ test "glare is marked on just the spots whose traces end on the light" {
   expect shown(tab, "#glare") == "0 cm"
   expect tab.count(css(".glare-marks rect, .sightline.glaring")) == 0
 }
+
+test "the wedge spreads out from the soup, and a card cuts short the traces that it catches" {
+  tab = open_tab("/")
+  turn_to(tab, :free)
+  tab.click("Traces from the camera")
+  drag(tab, (250, 490), (0, 590))
+
+  // The trace to x = 5 leans by 1 in 100, so it's gone 12 further over when it has risen by 1200.
+  expect tab.count(css(`.wedge[d*="M0.0,90.0 0.0,1290.0 17.0,1289.9 5.0,90.0Z"]`)) == 1
+
+  // The card ends up level, halfway down to the soup, from x = 20 to x = 220.
+  drag(tab, (380, 121), (120, 340))
+  tab.type("White card's tilt", "90")
+  tab.type("White card's length", "200")
+  expect tab.count(css(`.sightline[points="0.0,590.0 50.0,340.0"]`)) == 1
+  expect tab.count(css(`.wedge[d$=" 35.0,90.0Z"]`)) == 1
+}
+
+test "no ray from the white card is drawn through the bowl" {
+  tab = open_tab("/")
+  turn_to(tab, :free)
+  expect tab.count(css(`.fill-ray[points$=" 200.0,0.0"]`)) == 16
+  drag(tab, (200, -20), (-140, -20))
+  expect tab.count(css(".fill-ray")) == 0
+}
