@@ -1,12 +1,16 @@
 // Which tasks she has done. The browser keeps this from one visit to the next.
+import json { Json }
 import storage
 import ./lesson { Lesson }
 
 // These are the passages' names, so that adding or reordering passages loses nothing.
-live finished = storage.slot("finished-passages", List<Text>())
+data Finished { names: List<Text> = [] }
+Finished is Json
 
-pub fn has_finished(lesson: Lesson) -> Bool { @finished.value.has(lesson.name) }
+live finished = storage.slot("finished-passages", Finished {})
+
+pub fn has_finished(lesson: Lesson) -> Bool { @finished.value.names.has(lesson.name) }
 
 pub fn record(lesson: Lesson) {
-  @finished.change(names => if not names.has(lesson.name) { names.push(lesson.name) })
+  @finished.change(it => if not it.names.has(lesson.name) { it.names.push(lesson.name) })
 }
