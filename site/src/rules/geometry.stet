@@ -108,6 +108,10 @@ pub fn Ray.reach_within(self, limit: Reach, segment: Segment) -> Reach? {
   if reach.is_within(limit) { reach } else { none }
 }
 
+pub fn Segment.crosses(self, other: Segment) -> Bool {
+  Ray.between(@from, @to).reach_within(one_step, other) is not none
+}
+
 fn Ray.first_touch(self, segment: Segment) -> Reach? {
   (from_side, to_side) = (@side(segment.from), @side(segment.to))
   if (from_side > 0 and to_side > 0) or (from_side < 0 and to_side < 0) { return none }

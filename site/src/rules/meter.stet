@@ -1,6 +1,6 @@
 // How bright a surface is. The model is flat, so light fades with distance and not with its square.
 import ./bowl
-import ./geometry { Point, Ray, one_step }
+import ./geometry { Point, Ray, Segment, one_step }
 import ./scene { Card }
 import ./sight { Sight }
 import ./tracer { Tracer }
@@ -82,13 +82,20 @@ fn Meter.lit_patches(self, card: Card) -> List<Patch> {
   var patches = List<Patch>()
   for facing in [front, front * -1.0] {
     for middle in vector.spread(face, patches_per_side) {
-      surface = Surface { at: (Vector.to(middle) + facing * patch_lift).nearest_point(), facing }
+      thickness = vector.span(middle, facing * patch_lift)
+      if @is_under_black_card(thickness) { continue }
+      surface = Surface { at: thickness.to, facing }
       glow = card_reflectance * @read(surface).direct
       if glow > 0.0 { patches.push(Patch { surface, width, glow }) }
     }
   }
 
   patches
+}
+
+// A black card that lies against the white one covers it, so a patch mustn't be lifted through it.
+fn Meter.is_under_black_card(self, thickness: Segment) -> Bool {
+  @tracer.set.black_card is some(card) and thickness.crosses(card.face())
 }
 
 // Light is weaker for leaving at a slant, for landing at a slant, and for going further.

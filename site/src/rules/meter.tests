@@ -44,3 +44,9 @@ test "a card that's in full light shines all along one side, at any tilt" {
   card = Card { center: Point(300, 300), tilt: each(-60..=60), length: 200 }
   expect Meter(Tracer(Scene { ..low_lamp, white_card: card })).patches.size == 16
 }
+
+test "a black card that's laid right on the white one leaves it dark" {
+  card = Card { center: Point(300, 300), tilt: each(-60..=60), length: 200 }
+  cover = Card { ..card, center: Point(299, 300) }
+  expect Meter(Tracer(Scene { ..low_lamp, white_card: card, black_card: cover })).patches == []
+}

@@ -1,7 +1,7 @@
 // Moving the pieces. Each goes as near as it can to where it's asked, while staying in the room,
 // above the table and out of the dish.
 import ./bowl
-import ./geometry { Point, Ray, Segment }
+import ./geometry { Point, Segment }
 import ./scene { Card, Light, Piece, Scene, Shade }
 import ./vector { Vector }
 
@@ -90,9 +90,5 @@ fn is_too_near(at: Point) -> Bool { Vector.between(at, bowl.middle).length() < w
 fn touches_dish(face: Segment) -> Bool {
   (right, top) = (bowl.radius + card_clearance, bowl.height + card_clearance)
   [face.from, face.to].any(end => end.x.abs() <= right and end.y <= top)
-    or [-right, right].any(x => crosses(face, Segment { from: Point(x, 0), to: Point(x, top) }))
-}
-
-fn crosses(face: Segment, side: Segment) -> Bool {
-  Ray.between(face.from, face.to).reach_within(geometry.one_step, side) is not none
+    or [-right, right].any(x => face.crosses(Segment { from: Point(x, 0), to: Point(x, top) }))
 }

@@ -48,7 +48,7 @@ test "nothing leaves the room or enters the dish" (changes: List<Change>) {
     cards = Shade.all.filter_map(shade => set.card(shade)).map(card => card.face())
     for face in cards + [set.light.face()] {
       expect [face.from, face.to].all(end => end.x.abs() <= 600 and 0 < end.y <= 640)
-      expect not bowl.edges.any(edge => crosses(face, edge))
+      expect not bowl.edges.any(edge => face.crosses(edge))
     }
 
     expect set.camera.x.abs() <= 560 and 180 <= set.camera.y <= 600
