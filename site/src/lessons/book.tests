@@ -36,7 +36,7 @@ test "the soup shines when the camera faces the window across it" {
 test "the black card has to stop the glare without hiding the soup or darkening it" {
   tab = open_tab("/")
   turn_to(tab, :black_card)
-  drag(tab, (-520, 121), (300, 220))
+  drag(tab, (-520, 120), (300, 220))
   expect shown(tab, ".task h3, #feedback, #glare")
     == "Try it | The card is between the camera and the soup. | 0 cm"
   drag(tab, (300, 220), (-150, 220))
@@ -44,7 +44,7 @@ test "the black card has to stop the glare without hiding the soup or darkening 
   drag(tab, (-150, 220), (-240, 180))
   expect shown(tab, ".task h3, #glare") == "Done | 0 cm"
   tab.click("Reset")
-  expect place(tab, "Black card") == "52 cm left, 12.1 cm up"
+  expect place(tab, "Black card") == "52 cm left, 12 cm up"
 }
 
 test "cards and rays can be switched on and off" {

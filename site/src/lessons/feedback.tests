@@ -54,7 +54,7 @@ test "the strip shows the white card's fill only once the guess is made" with te
   turn_to(tab, :white_card)
   push(tab, "White card", "left", 2)
   push(tab, "White card", "down", 8)
-  expect place(tab, "White card") == "45 cm right, 12.1 cm up"
+  expect place(tab, "White card") == "45 cm right, 12 cm up"
   expect shown(tab, ".cursor text") == "0%" and tab.count(css(".fill-ray, .example")) == 0
   expect tab.attribute(css(".area-fill"), "points") == tab.attribute(css(".area-direct"), "points")
 
@@ -85,7 +85,7 @@ test "a white card that hides or darkens the soup is pointed out" {
   hiding = Survey(Scene { ..bare.set(), white_card: overhead })
   expect on_white_card(hiding, hiding, bare, bare).words.ends_with(card_in_shot)
 
-  before_window = Card { center: Point(-200, 121), length: 240 }
+  before_window = Card { center: Point(-200, 120), length: 240 }
   shading = Survey(Scene { ..bare.set(), white_card: before_window })
   expect on_white_card(shading, shading, bare, bare).words.ends_with("darkening the soup.")
 }

@@ -51,7 +51,7 @@ pub fn Lesson.setups(self) -> List<Setup> {
       setup(Point(0, 560), 60, Point(520, 250)),
     ]
     :black_card => [
-      setup(Point(-280, 400), 460, Point(480, 330)).with_card(:black, Point(-520, 121)),
+      setup(Point(-280, 400), 460, Point(480, 330)).with_card(:black, Point(-520, 120)),
     ]
     :white_card => [
       setup(Point(-400, 300), 240, Point(100, 580), spot_x: 200)
@@ -61,20 +61,20 @@ pub fn Lesson.setups(self) -> List<Setup> {
         .with_card(:white, Point(200, 500))
         .with_example_card(Point(-340, 190), 35),
       setup(Point(-230, 500), 120, Point(440, 460), spot_x: 180)
-        .with_card(:white, Point(-520, 121))
+        .with_card(:white, Point(-520, 120))
         .with_example_card(Point(260, 117), 15),
     ]
     :free => [
-      setup(Point(-330, 330), 300, Point(250, 490), spot_x: 200).with_card(:white, Point(380, 121)),
+      setup(Point(-330, 330), 300, Point(250, 490), spot_x: 200).with_card(:white, Point(380, 120)),
       setup(Point(300, 540), 60, Point(430, 400), spot_x: -180),
-      setup(Point(-340, 260), 400, Point(0, 590), spot_x: 200).with_card(:black, Point(-210, 121)),
+      setup(Point(-340, 260), 400, Point(0, 590), spot_x: 200).with_card(:black, Point(-210, 120)),
     ]
   }
 }
 
 // Where a card stands when it's first brought in.
 pub fn spare_card(shade: Shade) -> Card {
-  Card { center: Point(if shade == :white { 380 } else { -210 }, 121), length: card_length }
+  Card { center: Point(if shade == :white { 380 } else { -210 }, 120), length: card_length }
 }
 
 const card_length = 240

@@ -1,5 +1,5 @@
 import test_tabs { BrowserTab, css, open_tab }
-import ../steps { drag, shown }
+import ../steps { drag, place, shown, turn_to }
 
 with test_tabs
 
@@ -50,4 +50,20 @@ test "the strip shows each spot's brightness under it" {
   expect tab.attribute(css(`.band [x="327.5"]`), "fill") == "hsl(38 45% 63%)"
   expect tab.attribute(css(`.band [x="147.5"]`), "fill") == "hsl(38 45% 3%)"
   expect tab.count(css(`.area-direct[points*=" 330.0,-73.4 "][points*=" 0.0,-180.0 "]`)) == 1
+}
+
+test "a low lamp doesn't shine under a black card that stands on the table" {
+  tab = open_tab("/")
+  turn_to(tab, :free)
+  tab.click("New setup")
+  tab.click("New setup")
+  tab.type("Size of the light", "40")
+  drag(tab, (-350, 265), (-510, 35))
+  drag(tab, (200, -20), (-205, -20))
+  expect place(tab, "Lamp") == "50 cm left, 3 cm up"
+  for length in ["240", "400", "395", "390"] {
+    tab.type("Black card's length", length)
+    expect shown(tab, "#shading, #tally, #soft-edge")
+      == "Full shadow | 0 visible + 24 blocked = 24 | 0 cm"
+  }
 }

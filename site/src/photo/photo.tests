@@ -37,7 +37,7 @@ test "the soup turns pale where glare is marked, and stays red elsewhere" {
 
 test "a card in front of the lens covers the part of the soup that it hides" {
   tab = from_overhead()
-  drag(tab, (380, 121), (120, 400))
+  drag(tab, (380, 120), (120, 400))
   tab.type("White card's tilt", "90")
   expect color_at(tab, 105.0).b == 207 and color_at(tab, -105.0).b < 70
 }

@@ -23,3 +23,13 @@ test "a card swings on its other end" {
 test "an end that's pulled onto the other leaves the shortest card" {
   expect pulled(start, :card_end(:white, :second), Vector(0.0, -200.0)).white_card?.length == 80
 }
+
+test "a standing card that's leaned by its top keeps its foot on the table" {
+  standing = Scene { ..start, white_card: Card { center: Point(400, 100), length: 200 } }
+  for x in -200..=200 by 7 {
+    for y in -190..=300 by 7 {
+      leaned = pulled(standing, :card_end(:white, :second), Vector(F64(x), F64(y)))
+      expect leaned.white_card?.foot_height() == 0
+    }
+  }
+}

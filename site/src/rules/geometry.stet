@@ -26,6 +26,10 @@ pub const one_step = Reach { top: 1, bottom: 1 }
 
 pub fn Point.new(x: Coordinate, y: Coordinate) -> Point { Point { x, y } }
 
+pub fn Point.shifted(self, dx: Offset, dy: Offset) -> Point {
+  Point((@x + dx).clamp(-1000, 1000), (@y + dy).clamp(-1000, 1000))
+}
+
 // The ray that gets from one point to the other in one step.
 pub fn Ray.between(from: Point, to: Point) -> Ray {
   Ray { origin: from, dx: to.x - from.x, dy: to.y - from.y }

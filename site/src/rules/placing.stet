@@ -1,8 +1,8 @@
 // Moving the pieces. Each goes as near as it can to where it's asked, while staying in the room,
-// above the table and out of the dish.
+// on or above the table, and out of the dish.
 import ./bowl
 import ./geometry { Point, Segment }
-import ./scene { Card, Light, Piece, Scene, Shade }
+import ./scene { Card, Light, Piece, Scene, Shade, smallest_gap }
 import ./vector { Vector }
 
 pub const room_radius = 600
@@ -31,10 +31,11 @@ pub fn resize_light(edit set: Scene, size: Int) {
   set.light = settled_light(Light { ..set.light, size: allowed })
 }
 
+// A card changes around its center, except that one that's standing keeps its foot on the table.
 pub fn reshape_card(edit set: Scene, shade: Shade, tilt: Int, length: Int) {
   card = set.card(shade) else return
   reshaped = Card {
-    center: card.center,
+    center: if card.is_standing() { Point(card.center.x, 0) } else { card.center },
     tilt: tilt.clamp(-90, 90),
     length: length.clamp(scene.shortest_card, scene.longest_card),
   }
@@ -47,13 +48,17 @@ fn settled_light(light: Light) -> Light {
   Light { ..light, center }
 }
 
+// A card that's nearly on the table drops onto it, and one that's in the dish rides over it.
 fn settled_card(card: Card) -> Card {
-  center = settle(
-    card.center,
-    at => Card { ..card, center: at }.face(),
-    at => touches_dish(Card { ..card, center: at }.face()),
-  )
-  Card { ..card, center }
+  half = card.half()
+  x = card.center.x.clamp(half.x.abs() - room_radius, room_radius - half.x.abs())
+  var foot = min(card.center.y - half.y, room_height - 2 * half.y)
+  if foot < smallest_gap { foot = 0 }
+  while touches_dish(Card { ..card, center: Point(x, foot + half.y) }.face()) {
+    foot = max(foot + 1, smallest_gap)
+  }
+
+  Card { ..card, center: Point(x, foot + half.y) }
 }
 
 fn settled_camera(wanted: Point) -> Point {
@@ -62,8 +67,9 @@ fn settled_camera(wanted: Point) -> Point {
   settle(start, at => vector.span(at, corner), at => is_too_near(at))
 }
 
-// Nudges a piece until it fits, so that it slides along the walls and rides over the dish. It goes
-// a millimeter at a time because the light turns as it moves, which changes the room that it needs.
+// Nudges the light or the camera until it fits, so that it slides along the walls and rides over
+// the dish. It goes a millimeter at a time because the light turns as it moves, which changes the
+// room that it needs.
 fn settle(wanted: Point, extent_at: fn(Point) -> Segment, is_in_dish: fn(Point) -> Bool) -> Point {
   var at = Point(wanted.x.clamp(-room_radius, room_radius), wanted.y.clamp(0, room_height))
   for _ in 0..room_radius + room_height {

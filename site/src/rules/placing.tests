@@ -1,7 +1,7 @@
 const full_set = Scene {
   light: Light { center: Point(-350, 350), size: 300 },
   camera: Point(350, 400),
-  white_card: Card { center: Point(300, 101), length: 200 },
+  white_card: Card { center: Point(300, 100), length: 200 },
   black_card: Card { center: Point(-200, 300), length: 100 },
 }
 
@@ -18,9 +18,34 @@ test "a piece goes just where it's put, if there's room" {
 test "a card stands on the table, and rides over the bowl" {
   var set = full_set
   move(edit set, :card(:white), Point(400, -50))
-  expect set.white_card?.center == Point(400, 101)
+  expect set.white_card?.center == Point(400, 100)
   move(edit set, :card(:white), Point(0, 50))
   expect set.white_card?.center == Point(0, 217)
+}
+
+test "a card that's put down meets the table, whatever its length and tilt" {
+  for tilt in -90..=90 {
+    for length in 80..=400 {
+      face = settled_card(Card { center: Point(400, 0), tilt, length }).face()
+      expect min(face.from.y, face.to.y) == 0
+    }
+  }
+}
+
+test "a card that's less than a centimeter off the table drops onto it" {
+  var set = full_set
+  move(edit set, :card(:white), Point(400, 109))
+  expect set.white_card?.center == Point(400, 100)
+  move(edit set, :card(:white), Point(400, 110))
+  expect set.white_card?.center == Point(400, 110)
+}
+
+test "a reshaped card stays standing if it was, and otherwise keeps its center" {
+  var set = full_set
+  reshape_card(edit set, :white, 60, 120)
+  reshape_card(edit set, :black, 60, 120)
+  expect set.white_card == Card { center: Point(300, 30), tilt: 60, length: 120 }
+  expect set.black_card == Card { center: Point(-200, 300), tilt: 60, length: 120 }
 }
 
 test "a light that's dropped in the soup ends up above it" {
@@ -47,10 +72,12 @@ test "nothing leaves the room or enters the dish" (changes: List<Change>) {
 
     cards = Shade.all.filter_map(shade => set.card(shade)).map(card => card.face())
     for face in cards + [set.light.face()] {
-      expect [face.from, face.to].all(end => end.x.abs() <= 600 and 0 < end.y <= 640)
+      expect [face.from, face.to].all(end => end.x.abs() <= 600 and 0 <= end.y <= 640)
       expect not bowl.edges.any(edge => face.crosses(edge))
     }
 
+    expect cards.all(face => min(face.from.y, face.to.y) is not 1..=9)
+    expect set.light.face().from.y > 0 and set.light.face().to.y > 0
     expect set.camera.x.abs() <= 560 and 180 <= set.camera.y <= 600
     expect not is_too_near(set.camera) and not is_too_near(set.light.center)
   }

@@ -11,6 +11,9 @@ pub const largest_light = 500
 pub const shortest_card = 80
 pub const longest_card = 400
 
+// A card that was any nearer to the table would seem to stand on it, and yet let light under.
+pub const smallest_gap = 10
+
 const largest_lamp = 120
 
 pub type LightSize = Int where smallest_light <= it <= largest_light
@@ -47,10 +50,24 @@ pub fn Light.faces(self, point: Point) -> Bool {
 // A lamp differs from a window only in its size.
 pub fn Light.is_lamp(self) -> Bool { @size <= largest_lamp }
 
-pub fn Card.face(self) -> Segment {
-  angle = F64(@tilt).to_radians()
-  vector.span(@center, Vector(angle.sin(), angle.cos()) * (F64(@length) / 2.0))
+// The step from a card's center to its top. It's rounded before it's added to the center, or the
+// foot of a card with an odd length could round to either side of the table, and never onto it.
+pub fn Card.half(self) -> Point {
+  (angle, reach) = (F64(@tilt).to_radians(), F64(@length) / 2.0)
+  Point(
+    (angle.sin() * reach).round().to_int_clamped(-longest_card / 2, longest_card / 2),
+    (angle.cos() * reach).round().to_int_clamped(0, longest_card / 2),
+  )
 }
+
+// This runs from the card's foot to its top.
+pub fn Card.face(self) -> Segment {
+  half = @half()
+  Segment { from: @center.shifted(-half.x, -half.y), to: @center.shifted(half.x, half.y) }
+}
+
+pub fn Card.foot_height(self) -> Int { @face().from.y }
+pub fn Card.is_standing(self) -> Bool { @foot_height() == 0 }
 
 pub fn Scene.card(self, shade: Shade) -> Card? {
   match shade {

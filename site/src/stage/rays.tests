@@ -32,7 +32,7 @@ test "the wedge spreads out from the soup, and a card cuts short the traces that
   expect tab.count(css(`.wedge[d*="M0.0,90.0 0.0,1290.0 17.0,1289.9 5.0,90.0Z"]`)) == 1
 
   // The card ends up level, halfway down to the soup, from x = 20 to x = 220.
-  drag(tab, (380, 121), (120, 340))
+  drag(tab, (380, 120), (120, 340))
   tab.type("White card's tilt", "90")
   tab.type("White card's length", "200")
   expect tab.count(css(`.sightline[points="0.0,590.0 50.0,340.0"]`)) == 1
