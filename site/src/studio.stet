@@ -89,5 +89,9 @@ pub fn reshape_card(shade: Shade, tilt: Int, length: Int) {
 }
 
 pub fn use_card(shade: Shade, is_used: Bool) {
-  @set.set_card(shade, if is_used { lesson.spare_card(shade) } else { none })
+  if is_used {
+    placing.put_card(edit @set, shade, lesson.spare_card(shade))
+  } else {
+    @set.set_card(shade, none)
+  }
 }

@@ -1,6 +1,7 @@
 // The passages, and how the set is laid out for each.
 import ../rules/dragging { Grip }
 import ../rules/geometry { Point }
+import ../rules/placing
 import ../rules/scene { Card, Light, Scene, Shade }
 
 // A passage that asks for a guess hides its answer until one has been made.
@@ -56,13 +57,13 @@ pub fn Lesson.setups(self) -> List<Setup> {
     :white_card => [
       setup(Point(-400, 300), 240, Point(100, 580), spot_x: 200)
         .with_card(:white, Point(550, 480))
-        .with_example_card(Point(290, 105), -30),
+        .with_example_card(Point(290, 104), -30),
       setup(Point(450, 270), 160, Point(-150, 580), spot_x: -220)
         .with_card(:white, Point(200, 500))
         .with_example_card(Point(-340, 190), 35),
       setup(Point(-230, 500), 120, Point(440, 460), spot_x: 180)
         .with_card(:white, Point(-520, 120))
-        .with_example_card(Point(260, 117), 15),
+        .with_example_card(Point(260, 116), 15),
     ]
     :free => [
       setup(Point(-330, 330), 300, Point(250, 490), spot_x: 200).with_card(:white, Point(380, 120)),
@@ -84,7 +85,7 @@ fn setup(light: Point, size: scene.LightSize, camera: Point, spot_x: Int = 0) ->
 }
 
 fn Setup.with_card(take self, shade: Shade, center: Point) -> Setup {
-  @set.set_card(shade, Card { center, length: card_length })
+  placing.put_card(edit @set, shade, Card { center, length: card_length })
   self
 }
 
@@ -93,8 +94,7 @@ fn Setup.with_example_light(self, center: Point) -> Setup {
 }
 
 fn Setup.with_example_card(self, center: Point, tilt: scene.Tilt) -> Setup {
-  Setup {
-    ..self,
-    example: Scene { ..@set, white_card: Card { center, tilt, length: card_length } },
-  }
+  var example = @set
+  placing.put_card(edit example, :white, Card { center, tilt, length: card_length })
+  Setup { ..self, example }
 }

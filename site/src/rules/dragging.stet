@@ -43,6 +43,6 @@ fn swing_card(edit set: Scene, shade: Shade, end: End, pull: Vector) {
 
   // A card looks the same after half a turn, which brings any angle between -90 and 90.
   tilt = (180 - rounded(arm.degrees())).floor_mod(180) - 90
-  set.set_card(shade, scene.Card { center: card.center, tilt, length })
-  placing.move(edit set, :card(shade), (pivot + arm.with_length(F64(length) / 2.0)).nearest_point())
+  center = (pivot + arm.with_length(F64(length) / 2.0)).nearest_point()
+  placing.put_card(edit set, shade, scene.Card { center, tilt, length })
 }

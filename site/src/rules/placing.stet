@@ -21,7 +21,7 @@ pub fn move(edit set: Scene, piece: Piece, to: Point) {
     :camera => set.camera = settled_camera(to)
     :card(shade) => {
       card = set.card(shade) else return
-      set.set_card(shade, settled_card(Card { ..card, center: to }))
+      put_card(edit set, shade, Card { ..card, center: to })
     }
   }
 }
@@ -40,7 +40,11 @@ pub fn reshape_card(edit set: Scene, shade: Shade, tilt: Int, length: Int) {
     length: length.clamp(scene.shortest_card, scene.longest_card),
   }
 
-  set.set_card(shade, settled_card(reshaped))
+  put_card(edit set, shade, reshaped)
+}
+
+pub fn put_card(edit set: Scene, shade: Shade, card: Card) {
+  set.set_card(shade, settled_card(card))
 }
 
 fn settled_light(light: Light) -> Light {
@@ -48,13 +52,39 @@ fn settled_light(light: Light) -> Light {
   Light { ..light, center }
 }
 
+// The card is in the room and out of the dish, and either meets the table or is a centimeter or
+// more above it.
+spec fn fits(face: Segment) -> Bool {
+  lowest = min(face.from.y, face.to.y)
+  (lowest == 0 or lowest >= 10)
+    and max(face.from.y, face.to.y) <= room_height
+    and max(face.from.x.abs(), face.to.x.abs()) <= room_radius
+    and not touches_dish(face)
+}
+
 // A card that's nearly on the table drops onto it, and one that's in the dish rides over it.
 fn settled_card(card: Card) -> Card {
+  claim fits(result.face())
+  claim result.tilt == card.tilt and result.length == card.length
+
+  // A card that's put down stands on the table, unless it's over the dish.
+  claim if card.foot_height() < 10 and is_beside_dish(result.face()) { result.is_standing() }
+
+  // One that already fits stays where it is.
+  claim if fits(card.face()) { result == card }
+
   half = card.half()
   x = card.center.x.clamp(half.x.abs() - room_radius, room_radius - half.x.abs())
   var foot = min(card.center.y - half.y, room_height - 2 * half.y)
   if foot < smallest_gap { foot = 0 }
   while touches_dish(Card { ..card, center: Point(x, foot + half.y) }.face()) {
+    invariant foot == 0 or foot >= smallest_gap
+    invariant foot + 2 * half.y <= room_height
+    invariant if card.foot_height() < smallest_gap
+        and x.abs() - half.x.abs() > bowl.radius + card_clearance {
+      foot == 0
+    }
+
     foot = max(foot + 1, smallest_gap)
   }
 
@@ -95,6 +125,12 @@ fn is_too_near(at: Point) -> Bool { Vector.between(at, bowl.middle).length() < w
 // Whether a card enters the box around the bowl. One that only passes through has to cross a side.
 fn touches_dish(face: Segment) -> Bool {
   (right, top) = (bowl.radius + card_clearance, bowl.height + card_clearance)
+  if is_beside_dish(face) or min(face.from.y, face.to.y) > top { return false }
   [face.from, face.to].any(end => end.x.abs() <= right and end.y <= top)
     or [-right, right].any(x => face.crosses(Segment { from: Point(x, 0), to: Point(x, top) }))
+}
+
+fn is_beside_dish(face: Segment) -> Bool {
+  right = bowl.radius + card_clearance
+  min(face.from.x, face.to.x) > right or max(face.from.x, face.to.x) < -right
 }

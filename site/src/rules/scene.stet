@@ -24,7 +24,16 @@ pub type Tilt = Int where -90 <= it <= 90
 
 pub data Light { center: Point, size: LightSize }
 pub data Card { center: Point, tilt: Tilt = 0, length: CardLength }
-pub data Scene { light: Light, camera: Point, white_card: Card? = none, black_card: Card? = none }
+
+// A card on the set either meets the table, or is plainly off it.
+pub type PlacedCard = Card where it.is_standing() or it.foot_height() >= smallest_gap
+
+pub data Scene {
+  light: Light,
+  camera: Point,
+  white_card: PlacedCard? = none,
+  black_card: PlacedCard? = none,
+}
 
 pub table Shade | label: Str {
   white         | "White card"
@@ -76,7 +85,7 @@ pub fn Scene.card(self, shade: Shade) -> Card? {
   }
 }
 
-pub fn Scene.set_card(edit self, shade: Shade, card: Card?) {
+pub fn Scene.set_card(edit self, shade: Shade, card: PlacedCard?) {
   match shade {
     :white => @white_card = card
     :black => @black_card = card
