@@ -74,6 +74,25 @@ pub spec fn misses(ray: Ray, limit: Reach, segment: Segment) -> Bool {
   }
 }
 
+// The points are on opposite sides of a wall that rises from its first end, and neither is lower
+// than its foot or higher than its top.
+pub spec fn stands_between(wall: Segment, a: Point, b: Point) -> Bool {
+  (foot, top) = (wall.from.y, wall.to.y)
+  foot < top and foot <= a.y <= top and foot <= b.y <= top and are_on_opposite_sides(wall, a, b)
+}
+
+pub spec fn are_on_opposite_sides(segment: Segment, a: Point, b: Point) -> Bool {
+  (first, second) = (segment.area_from(a), segment.area_from(b))
+  first < 0 < second or second < 0 < first
+}
+
+pub proof fn a_wall_is_met(wall: Segment, a: Point, b: Point) {
+  require stands_between(wall, a, b)
+  claim not misses(Ray.between(a, b), one_step, wall)
+
+  wall_meeting(wall, a, b, wall.area_from(a).abs(), wall.area_from(b).abs())
+}
+
 // This is positive to the left of the ray's line, negative to its right, and zero on it.
 fn Ray.side(self, point: Point) -> Int { @dx * (point.y - @origin.y) - @dy * (point.x - @origin.x) }
 

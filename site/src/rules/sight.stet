@@ -1,6 +1,6 @@
 // How much of the light a spot can see.
 import ./geometry { Point, Ray, Reach, one_step }
-import ./scene { sample_count }
+import ./scene { Card, Scene, Shade, sample_count }
 import ./tracer { Hit, Tracer, is_clear }
 import ./vector { Vector }
 
@@ -41,11 +41,39 @@ pub fn Sight.new(tracer: Tracer, spot: Point) -> Sight {
     }
   }
 
+  // No light gets under a card that looks as if it stands on the table.
+  claim every beam in result.beams {
+    every shade: Shade {
+      if tracer.set.card(shade) is some(card) and is_behind(card, beam.sample, spot) {
+        not beam.arrives()
+      }
+    }
+  } by {
+    standing_card_blocks(tracer.set, shade, beam.sample, spot)
+  }
+
   beams = tracer.samples.map(sample => Beam { sample, spot, stop: stop_of(tracer, sample, spot) })
 
   visible = beams.count(beam => beam.arrives())
   blocked = beams.count(beam => not beam.arrives())
   Sight { beams, visible, blocked }
+}
+
+// The card's foot is within a centimeter of the table, and its top is no lower than the sample or
+// the spot, which are on either side of it.
+spec fn is_behind(card: Card, sample: Point, spot: Point) -> Bool {
+  top = card.face().to.y
+  card.foot_height() < 10
+    and 0 <= sample.y <= top
+    and 0 <= spot.y <= top
+    and geometry.are_on_opposite_sides(card.face(), sample, spot)
+}
+
+proof fn standing_card_blocks(set: Scene, shade: Shade, sample: Point, spot: Point) {
+  require set.card(shade) is some(card) and is_behind(card, sample, spot)
+  claim not is_clear(set, Ray.between(sample, spot), one_step)
+
+  if set.card(shade) is some(card) { geometry.a_wall_is_met(card.face(), sample, spot) }
 }
 
 fn stop_of(tracer: Tracer, sample: Point, spot: Point) -> Hit? {

@@ -145,3 +145,19 @@ proof fn witness(ray: Ray, segment: Segment, reach: Reach, at: Meeting) {
   require at.steps == reach.top and at.per_step == reach.bottom and meet_at(ray, segment, at)
   claim meet_after(ray, segment, reach)
 }
+
+// The path crosses the wall's line at a blend of its ends, which is no lower or higher than both.
+proof fn wall_meeting(wall: Segment, a: Point, b: Point, before: Int, after: Int) {
+  require stands_between(wall, a, b)
+  require before > 0 and after > 0 and after * wall.area_from(a) + before * wall.area_from(b) == 0
+  claim not misses(Ray.between(a, b), one_step, wall)
+
+  at = Meeting {
+    steps: before,
+    per_step: before + after,
+    part: (a.y - wall.from.y) * after + (b.y - wall.from.y) * before,
+    whole: (wall.to.y - wall.from.y) * (before + after),
+  }
+
+  prove meet_at(Ray.between(a, b), wall, at)
+}
