@@ -28,7 +28,7 @@ pub fn Reflection.is_in_view(self) -> Bool { @outcome is not :hidden(_) }
 
 // By the law of reflection, a ray leaves a level mirror as if it had come straight from the
 // camera's image, which is as far below the mirror as the camera is above it.
-spec fn is_mirrored(camera: Point, ray: Ray) -> Bool {
+pub spec fn is_mirrored(camera: Point, ray: Ray) -> Bool {
   image_y = 2 * bowl.soup_level - camera.y
   ray.origin.y == bowl.soup_level
     and ray.origin.x - ray.dx == camera.x
@@ -36,7 +36,7 @@ spec fn is_mirrored(camera: Point, ray: Ray) -> Bool {
 }
 
 // The camera sees where the ray starts, and the ray gets to the light, with nothing in the way.
-spec fn joins_camera_to_light(set: Scene, ray: Ray, reach: Reach) -> Bool {
+pub spec fn joins_camera_to_light(set: Scene, ray: Ray, reach: Reach) -> Bool {
   is_clear(set, Ray.between(set.camera, ray.origin), one_step)
     and meet_after(ray, set.light.face(), reach)
     and is_clear(set, ray, reach)
@@ -44,6 +44,7 @@ spec fn joins_camera_to_light(set: Scene, ray: Ray, reach: Reach) -> Bool {
 
 pub fn Reflection.new(tracer: Tracer, x: SoupX) -> Reflection {
   claim result.spot == Point(x, bowl.soup_level) and result.bounce.origin == result.spot
+  claim result.view == Ray.between(tracer.set.camera, result.spot)
   claim is_mirrored(tracer.set.camera, result.bounce)
 
   // There's glare only where the mirrored ray joins the camera to the light.

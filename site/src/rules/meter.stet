@@ -30,6 +30,8 @@ pub type Meter {
 }
 
 pub fn Meter.new(take tracer: Tracer) -> Meter {
+  claim result.tracer == tracer
+
   aim = Vector.between(tracer.set.light.center, bowl.middle).with_length(1.0)
   reference = Surface { at: bowl.middle, facing: aim * -1.0 }
   full_light = tracer.samples.sum(at => transfer(Surface { at, facing: aim }, reference))

@@ -91,5 +91,8 @@ pub table Shading | label: Str {
 }
 
 pub fn Sight.shading(self) -> Shading {
+  claim (result == :lit) == (every beam in @beams { beam.arrives() })
+  claim (result == :shadow) == (every beam in @beams { not beam.arrives() })
+
   if @blocked == 0 { :lit } else if @visible == 0 { :shadow } else { :soft_edge }
 }

@@ -1,15 +1,17 @@
 // Measures a whole scene, at a row of spots that runs along the table and over the soup.
 import ./bowl
-import ./geometry { Point }
+import ./geometry { Point, Ray, one_step }
 import ./glare { Reflection, SoupX }
 import ./meter { Brightness, Meter, Surface }
 import ./placing { room_radius }
 import ./scene { Scene }
 import ./sight { Shading, Sight }
-import ./tracer { Tracer }
+import ./tracer { Tracer, is_clear }
 
 pub const spot_width = 5
 pub const spots: List<Point> = lay_out_spots()
+
+const soup_xs: List<SoupX> = spots.filter_map(spot => SoupX.of(spot.x))
 
 fn lay_out_spots() -> List<Point> {
   var found = List<Point>()
@@ -36,8 +38,38 @@ pub type Survey {
   pub readonly readings: List<Reading>,
   pub readonly reflections: List<Reflection>,
 }
+  // Each spot has one reading, which was taken at that spot and in this scene.
+  claim @readings.size == spots.size
+  claim every i, reading in @readings {
+    reading.spot == spots[i]
+      and reading.sight == Sight(@meter.tracer, reading.spot)
+      and identical(reading.brightness, @meter.read(Surface { at: reading.spot }))
+  }
+  // In the same way, each spot of soup has one reflection.
+  claim @reflections.size == soup_xs.size
+  claim every i, reflection in @reflections { reflection == Reflection(@meter.tracer, soup_xs[i]) }
 
 pub fn Survey.new(set: Scene) -> Survey {
+  claim result.set() == set
+
+  // A sample is counted as visible only if, in the given scene, its path to the spot is clear.
+  claim every reading in result.readings {
+    every i, beam in reading.sight.beams {
+      if beam.arrives() {
+        is_clear(set, Ray.between(set.light.samples()[i], reading.spot), one_step)
+      }
+    }
+  }
+
+  // A spot glares only if it mirrors that scene's camera onto that scene's light.
+  claim every reflection in result.reflections {
+    if reflection.outcome is :glare(reach) {
+      reflection.bounce.origin == reflection.spot
+        and glare.is_mirrored(set.camera, reflection.bounce)
+        and glare.joins_camera_to_light(set, reflection.bounce, reach)
+    }
+  }
+
   meter = Meter(Tracer(set))
   readings = spots.map(spot => {
     sight = Sight(meter.tracer, spot)
@@ -45,7 +77,7 @@ pub fn Survey.new(set: Scene) -> Survey {
     Reading { spot, sight, brightness }
   })
 
-  reflections = spots.filter_map(spot => SoupX.of(spot.x)).map(x => Reflection(meter.tracer, x))
+  reflections = soup_xs.map(x => Reflection(meter.tracer, x))
   Survey { meter, readings, reflections }
 }
 
@@ -54,6 +86,10 @@ pub fn Survey.set(self) -> Scene { @meter.tracer.set }
 // The spots of the table that have this shading. What's behind the light is dark, but it isn't in
 // anything's shadow.
 pub fn Survey.table_with(self, shading: Shading) -> List<Point> {
+  claim every spot in result {
+    any reading in @readings { reading.spot == spot and reading.sight.shading() == shading }
+  }
+
   light = @set().light
   @readings.filter_map(reading => {
     if reading.is_on_soup() or not light.faces(reading.spot) { return none }

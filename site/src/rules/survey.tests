@@ -34,3 +34,12 @@ test "the table behind the light isn't counted as shadow" {
   low = Scene { light: Light { center: Point(-400, 90), size: 40 }, camera: Point(0, 440) }
   expect Survey(low).width_of(:shadow) == 470
 }
+
+test "the spots run along the table and the soup, and each on the soup has a reflection" {
+  left = List.filled_by(94, i => Point(-600 + 5 * i, 0))
+  soup = List.filled_by(47, i => Point(-115 + 5 * i, 90))
+  right = List.filled_by(94, i => Point(135 + 5 * i, 0))
+  survey = overhead(250)
+  expect survey.readings.map(reading => reading.spot) == left + soup + right
+  expect survey.reflections.map(reflection => reflection.spot) == soup
+}
