@@ -74,6 +74,20 @@ pub spec fn misses(ray: Ray, limit: Reach, segment: Segment) -> Bool {
   }
 }
 
+// The same, except that it may touch the segment just as it gets there.
+pub spec fn stops_by(ray: Ray, limit: Reach, segment: Segment) -> Bool {
+  every at: Meeting {
+    if meet_at(ray, segment, at) { comes_by(limit, at) }
+  }
+}
+
+pub proof fn stops_sooner(ray: Ray, near: Reach, far: Reach, segment: Segment) {
+  require near.is_within(far) and stops_by(ray, far, segment)
+
+  about stops_by(ray, far, segment), stops_by(ray, near, segment)
+  claim stops_by(ray, near, segment)
+}
+
 // The points are on opposite sides of a wall that rises from its first end, and neither is lower
 // than its foot or higher than its top.
 pub spec fn stands_between(wall: Segment, a: Point, b: Point) -> Bool {
@@ -126,6 +140,7 @@ pub fn Ray.reach_within(self, limit: Reach, segment: Segment) -> Reach? {
   claim if result is none { misses(self, limit, segment) }
   claim if result is not none and @has_direction() { not misses(self, limit, segment) }
   claim result is none or result == @reach_to(segment)
+  claim stops_by(self, result else limit, segment)
 
   reach = try @reach_to(segment)
   if reach.is_within(limit) { reach } else { none }

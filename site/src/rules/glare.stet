@@ -2,7 +2,7 @@
 import ./bowl
 import ./geometry { Point, Ray, Reach, meet_after, one_step }
 import ./scene { Scene }
-import ./tracer { Hit, Tracer, is_clear }
+import ./tracer { Hit, Tracer, is_clear, passes_nothing }
 import ./vector { Vector }
 
 // A step is at least a millimeter, so this takes any ray out of the room.
@@ -57,6 +57,15 @@ pub fn Reflection.new(tracer: Tracer, x: SoupX) -> Reflection {
       and result.bounce.reach_to(tracer.set.light.face()) is some(reach)
       and joins_camera_to_light(tracer.set, result.bounce, reach) {
     result.is_glare()
+  }
+
+  // However a trace ends, it hasn't gone through anything.
+  claim if result.is_in_view() { is_clear(tracer.set, result.view, one_step) }
+  claim match result.outcome {
+    :hidden(hit) => passes_nothing(tracer.set, result.view, hit.reach)
+    :blocked(hit) => passes_nothing(tracer.set, result.bounce, hit.reach)
+    :glare(reach) => passes_nothing(tracer.set, result.bounce, reach)
+    :room => passes_nothing(tracer.set, result.bounce, out_of_room)
   }
 
   spot = Point(x, bowl.soup_level)

@@ -1,7 +1,7 @@
 // How much of the light a spot can see.
 import ./geometry { Point, Ray, Reach, one_step }
 import ./scene { Card, Scene, Shade, sample_count }
-import ./tracer { Hit, Tracer, is_clear }
+import ./tracer { Hit, Tracer, is_clear, passes_nothing }
 import ./vector { Vector }
 
 // The light that leaves one sample for one spot, and whatever stops it on the way.
@@ -39,6 +39,11 @@ pub fn Sight.new(tracer: Tracer, spot: Point) -> Sight {
     if not beam.arrives() and beam.sample != spot and tracer.set.light.faces(spot) {
       not is_clear(tracer.set, Ray.between(beam.sample, spot), one_step)
     }
+  }
+
+  // A beam that's stopped hasn't gone through anything first.
+  claim every beam in result.beams {
+    passes_nothing(tracer.set, Ray.between(beam.sample, spot), beam.stop?.reach else one_step)
   }
 
   // No light gets under a card that looks as if it stands on the table.

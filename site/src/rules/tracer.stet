@@ -1,6 +1,6 @@
 // Follows rays through a scene, until the bowl or a card stops them.
 import ./bowl
-import ./geometry { Point, Ray, Reach, Segment, misses }
+import ./geometry { Point, Ray, Reach, Segment, misses, stops_by }
 import ./scene { Scene, Shade, sample_count }
 
 pub type Obstacle = bowl | card(Shade) | back_of_light
@@ -11,6 +11,16 @@ pub spec fn is_clear(set: Scene, ray: Ray, limit: Reach) -> Bool {
   (every edge in bowl.edges { misses(ray, limit, edge) })
     and (if set.black_card is some(card) { misses(ray, limit, card.face()) })
     and (if set.white_card is some(card) { misses(ray, limit, card.face()) })
+}
+
+// The ray may end on the bowl or a card, but goes through neither.
+pub spec fn passes_nothing(set: Scene, ray: Ray, end: Reach) -> Bool {
+  (every edge in bowl.edges { stops_by(ray, end, edge) }) and passes_no_card(set, ray, end)
+}
+
+spec fn passes_no_card(set: Scene, ray: Ray, end: Reach) -> Bool {
+  (if set.black_card is some(card) { stops_by(ray, end, card.face()) })
+    and (if set.white_card is some(card) { stops_by(ray, end, card.face()) })
 }
 
 // A scene, with the parts that every ray needs worked out once.
@@ -39,12 +49,16 @@ pub fn Tracer.new(set: Scene) -> Tracer {
 pub fn Tracer.first_hit(self, ray: Ray, limit: Reach) -> Hit? {
   claim if result is none { is_clear(@set, ray, limit) }
   claim if result is not none and ray.has_direction() { not is_clear(@set, ray, limit) }
+  claim passes_nothing(@set, ray, result?.reach else limit)
 
   var nearest = @first_card_hit(ray, limit)
   for i, edge in bowl.edges {
     invariant (nearest is none)
       == (@first_card_hit(ray, limit) is none
         and every passed in bowl.edges[..i] { ray.reach_within(limit, passed) is none })
+    invariant (nearest?.reach else limit).is_within(limit)
+    invariant passes_no_card(@set, ray, nearest?.reach else limit)
+    invariant every passed in bowl.edges[..i] { stops_by(ray, nearest?.reach else limit, passed) }
 
     nearest = nearer(nearest, hit(ray, limit, edge, :bowl))
   }
@@ -54,6 +68,8 @@ pub fn Tracer.first_hit(self, ray: Ray, limit: Reach) -> Hit? {
 
 // The same, as if the bowl weren't there.
 pub fn Tracer.first_card_hit(self, ray: Ray, limit: Reach) -> Hit? {
+  claim passes_no_card(@set, ray, result?.reach else limit)
+
   nearer(hit(ray, limit, @white_face, :card(:white)), hit(ray, limit, @black_face, :card(:black)))
 }
 
