@@ -3,7 +3,7 @@ import ./bowl
 import ./geometry { Point, Ray, Segment, one_step }
 import ./scene { Card }
 import ./sight { Sight }
-import ./tracer { Tracer }
+import ./tracer { Tracer, is_clear, misses_cards }
 import ./vector { Vector }
 
 const card_reflectance = 0.9
@@ -29,8 +29,21 @@ pub type Meter {
   full_light: F64,
 }
 
+// Some sample of the light has a clear path to the point.
+spec fn sees_light(tracer: Tracer, at: Point) -> Bool {
+  any sample in tracer.samples { is_clear(tracer.set, Ray.between(sample, at), one_step) }
+}
+
+spec fn can_shine(tracer: Tracer, patch: Patch) -> Bool {
+  patch.surface.at.y > 0 and sees_light(tracer, patch.surface.at)
+}
+
 pub fn Meter.new(take tracer: Tracer) -> Meter {
   claim result.tracer == tracer
+
+  // Only a white card shines, and only where the light gets to it above the table.
+  claim if tracer.set.white_card is none { result.patches.is_empty() }
+  claim every patch in result.patches { can_shine(tracer, patch) }
 
   aim = Vector.between(tracer.set.light.center, bowl.middle).with_length(1.0)
   reference = Surface { at: bowl.middle, facing: aim * -1.0 }
@@ -41,8 +54,9 @@ pub fn Meter.new(take tracer: Tracer) -> Meter {
   meter
 }
 
-// The sight has to be from the same point as the surface.
 pub fn Meter.brightness(self, surface: Surface, sight: Sight) -> Brightness {
+  proved require sight == Sight(@tracer, surface.at)
+
   seen = sight.beams.filter(beam => beam.arrives())
   Brightness {
     direct: seen.sum(beam => @share_from(beam.sample, surface)),
@@ -51,11 +65,18 @@ pub fn Meter.brightness(self, surface: Surface, sight: Sight) -> Brightness {
 }
 
 pub fn Meter.read(self, surface: Surface) -> Brightness {
+  claim result.direct == 0.0 or sees_light(@tracer, surface.at)
+
   @brightness(surface, Sight(@tracer, surface.at))
 }
 
 // The direct light that a level spot would get if only the cards could shade it.
 pub fn Meter.direct_beside_bowl(self, at: Point) -> F64 {
+  // Where the cards hide every sample, there's no direct light.
+  claim result == 0.0 or any sample in @tracer.samples {
+    misses_cards(@tracer.set, Ray.between(sample, at), one_step)
+  }
+
   seen = @tracer.samples.filter(
     sample => @tracer.first_card_hit(Ray.between(sample, at), one_step) is none
   )
@@ -63,6 +84,8 @@ pub fn Meter.direct_beside_bowl(self, at: Point) -> F64 {
 }
 
 pub fn Meter.fill_from(self, patch: Patch, surface: Surface) -> F64 {
+  claim result == 0.0 or is_clear(@tracer.set, Ray.between(patch.surface.at, surface.at), one_step)
+
   share = transfer(patch.surface, surface, nearest: patch.width / 2.0)
   if share == 0.0 { return 0.0 }
   if @tracer.first_hit(Ray.between(patch.surface.at, surface.at), one_step) is not none {
@@ -78,14 +101,22 @@ fn Meter.share_from(self, sample: Point, surface: Surface) -> F64 {
 }
 
 fn Meter.lit_patches(self, card: Card) -> List<Patch> {
+  claim every patch in result { can_shine(@tracer, patch) }
+
   face = card.face()
   front = Vector.between(face.from, face.to).turned_left().with_length(1.0)
   width = F64(card.length) / F64(patches_per_side)
   var patches = List<Patch>()
   for facing in [front, front * -1.0] {
+    invariant every patch in patches { can_shine(@tracer, patch) }
+
     for middle in vector.spread(face, patches_per_side) {
+      invariant every patch in patches { can_shine(@tracer, patch) }
+
       thickness = vector.span(middle, facing * patch_lift)
-      if @is_under_black_card(thickness) { continue }
+
+      // A patch that was lifted into the table could be lit from under a standing card.
+      if thickness.to.y <= 0 or @is_under_black_card(thickness) { continue }
       surface = Surface { at: thickness.to, facing }
       glow = card_reflectance * @read(surface).direct
       if glow > 0.0 { patches.push(Patch { surface, width, glow }) }

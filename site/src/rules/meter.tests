@@ -1,3 +1,4 @@
+import ./placing
 import ./scene { Light, Scene }
 
 fn lamp_at(center: Point) -> Scene {
@@ -49,4 +50,24 @@ test "a black card that's laid right on the white one leaves it dark" {
   card = Card { center: Point(300, 300), tilt: each(-60..=60), length: 200 }
   cover = Card { ..card, center: Point(299, 300) }
   expect Meter(Tracer(Scene { ..low_lamp, white_card: card, black_card: cover })).patches == []
+}
+
+test "a white card that lies behind a standing black one isn't lit through the table" {
+  var set = lamp_at(Point(-500, 21))
+  lying = Card { center: Point(-300, 0), tilt: each(-90..=-75), length: 80 }
+  placing.put_card(edit set, :white, lying)
+  placing.put_card(edit set, :black, Card { center: Point(-350, 200), length: 400 })
+  expect Meter(Tracer(set)).patches == []
+}
+
+test "beside the bowl, either card casts a shadow and the bowl doesn't" {
+  var set = lamp_at(Point(0, 450))
+
+  // The table is 450 from the lamp, against the meter's 360.
+  expect percent(Meter(Tracer(set)).direct_beside_bowl(Point(0, 0))) == 80
+  shade = each(scene.Shade.white, scene.Shade.black)
+  set.set_card(shade, Card { center: Point(100, 300), tilt: 90, length: 200 })
+  expect percent(Meter(Tracer(set)).direct_beside_bowl(Point(0, 0))) == 40
+  set.set_card(shade, Card { center: Point(0, 300), tilt: 90, length: 200 })
+  expect Meter(Tracer(set)).direct_beside_bowl(Point(0, 0)) == 0.0
 }

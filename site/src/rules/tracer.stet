@@ -8,8 +8,11 @@ pub data Hit { reach: Reach, obstacle: Obstacle }
 
 // The ray gets to the limit without touching the bowl or either card.
 pub spec fn is_clear(set: Scene, ray: Ray, limit: Reach) -> Bool {
-  (every edge in bowl.edges { misses(ray, limit, edge) })
-    and (if set.black_card is some(card) { misses(ray, limit, card.face()) })
+  (every edge in bowl.edges { misses(ray, limit, edge) }) and misses_cards(set, ray, limit)
+}
+
+pub spec fn misses_cards(set: Scene, ray: Ray, limit: Reach) -> Bool {
+  (if set.black_card is some(card) { misses(ray, limit, card.face()) })
     and (if set.white_card is some(card) { misses(ray, limit, card.face()) })
 }
 
@@ -68,6 +71,7 @@ pub fn Tracer.first_hit(self, ray: Ray, limit: Reach) -> Hit? {
 
 // The same, as if the bowl weren't there.
 pub fn Tracer.first_card_hit(self, ray: Ray, limit: Reach) -> Hit? {
+  claim if result is none { misses_cards(@set, ray, limit) }
   claim passes_no_card(@set, ray, result?.reach else limit)
 
   nearer(hit(ray, limit, @white_face, :card(:white)), hit(ray, limit, @black_face, :card(:black)))
