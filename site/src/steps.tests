@@ -1,6 +1,9 @@
 // Steps that the page tests share. Positions are the room's millimeters, with y pointing up.
-import test_tabs { BrowserTab, css }
+import test_tabs { BrowserTab, css, open_tab }
 import ./lessons/lesson { Lesson }
+import ./rules/geometry { Point }
+import ./rules/scene { Scene, Shade }
+import ./wording
 
 pub fn point(tab: BrowserTab, at: (Int, Int)) { tab.point_at(css("#stage"), F64(at.0), -F64(at.1)) }
 
@@ -26,4 +29,34 @@ pub fn turn_to(tab: BrowserTab, passage: Lesson) {
 // Moves a piece by the keyboard, 50 mm at a time.
 pub fn push(tab: BrowserTab, piece: Str, direction: Str, times: Int) {
   for _ in 0..times { tab.press_in(piece, "shift+{direction}") }
+}
+
+// Opens the last passage, and arranges a scene there by hand.
+pub fn open_with(set: Scene) -> BrowserTab {
+  tab = open_tab("/")
+  turn_to(tab, :free)
+  tab.click("New setup")
+  start = Lesson.free.setups()[1].set
+
+  // A piece is shaped in midair, where it has room.
+  midair = Point(0, 400)
+  carry(tab, "Lamp", start.light.center, midair)
+  tab.type("Size of the light", "{set.light.size}")
+  carry(tab, wording.name_of(:light, set), midair, set.light.center)
+  carry(tab, "Camera", start.camera, set.camera)
+  for shade in Shade.all {
+    card = set.card(shade) else continue
+    tab.click("Use the {shade.name} card")
+    carry(tab, shade.label, lesson.spare_card(shade).center, midair)
+    tab.type("{shade.label}'s tilt", "{card.tilt}")
+    tab.type("{shade.label}'s length", "{card.length}")
+    carry(tab, shade.label, midair, card.center)
+  }
+
+  tab
+}
+
+fn carry(tab: BrowserTab, piece: Str, from: Point, to: Point) {
+  drag(tab, (from.x, from.y), (to.x, to.y))
+  expect place(tab, piece) == wording.place_of(to)
 }

@@ -9,10 +9,15 @@ const far = 4000.0
 
 pub type Shape = List<Vector>
 
+const whole_room: Shape = [Vector(-far, -far), Vector(far, -far), Vector(far, far), Vector(-far, far)]
+
 // Together these cover all that the source can't see. They all wind the same way, so where they
 // overlap in one path they don't cancel out.
 pub fn cast_from(source: Point, set: Scene) -> List<Shape> {
   cards = Shade.all.filter_map(shade => set.card(shade)).map(card => card.face())
+
+  // A ray that starts on a card is stopped at once, whichever way it goes.
+  if cards.any(face => face.crosses(Segment { from: source, to: source })) { return [whole_room] }
 
   // The bowl is closed, so the edges that face the source cast its whole shadow. A card has two
   // faces.

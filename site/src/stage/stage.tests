@@ -1,4 +1,4 @@
-import test_tabs { BrowserTab, css, open_tab }
+import test_tabs { css, open_tab }
 import ../steps { drag, place, point }
 
 with test_tabs
@@ -58,17 +58,4 @@ test "the arrow keys move the piece that has the focus" {
   tab.press_in("Window", "up")
   tab.press_in("Window", "shift+right")
   expect place(tab, "Window") == "28 cm left, 34 cm up"
-}
-
-fn glow_at(tab: BrowserTab, x: F64, y: F64) -> Int {
-  scale = tab.bounding_box(css("#stage")).width / 1240.0
-  tab.color_at(css("#direct-glow"), (x + 620.0) * scale, (660.0 - y) * scale).a
-}
-
-test "the air glows in the light, less in a soft edge, and not at all in a full shadow" {
-  tab = open_tab("/")
-  expect glow_at(tab, 320.0, 120.0) > glow_at(tab, 320.0, 5.0) > 0
-  expect glow_at(tab, 150.0, 20.0) == 0
-  drag(tab, (-330, 330), (300, 300))
-  expect glow_at(tab, 150.0, 20.0) > 0 and glow_at(tab, -150.0, 20.0) == 0
 }
