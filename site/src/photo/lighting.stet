@@ -7,9 +7,11 @@ import ../rules/bowl
 import ../rules/geometry { Point }
 import ../rules/meter { Meter, Surface }
 import ../rules/scene { sample_count }
-import ../rules/survey { Reading, Survey }
+import ../rules/survey { Reading, Survey, spot_width }
 import ../rules/vector { Vector, rounded }
 import ./lens
+
+const steps_across_bowl = 12
 
 pub fn paint(pen: Pen, survey: Survey) {
   paint_table(pen, survey)
@@ -60,7 +62,27 @@ fn paint_table(pen: Pen, survey: Survey) {
     pen.fill()
   })
 
-  light_around_shadows(pen, survey.meter, survey.readings.filter(it => not it.is_on_soup()))
+  light_around_shadows(pen, survey.meter, table_bands(survey))
+}
+
+// A line across the picture, and the fill that it gets.
+data Band { at: Point, fill: F64 }
+
+fn Band.of(reading: Reading) -> Band { Band { at: reading.spot, fill: reading.brightness.fill } }
+
+// The survey has no spots under the bowl, but the picture shows the table on either side of it, and
+// a card's shadow can fall there.
+fn table_bands(survey: Survey) -> List<Band> {
+  left = survey.readings.filter(it => it.spot.x < -bowl.radius).map(it => Band.of(it))
+  right = survey.readings.filter(it => it.spot.x > bowl.radius).map(it => Band.of(it))
+  (first, last) = (left[left.size - 1], right[0])
+  steps = (last.at.x - first.at.x) / spot_width
+  beside = List.filled_by(steps - 1, i => Band {
+    at: Point(first.at.x + (i + 1) * spot_width, 0),
+    fill: mix(first.fill, last.fill, F64(i + 1) / F64(steps)),
+  })
+
+  left + beside + right
 }
 
 fn paint_soup(pen: Pen, survey: Survey) {
@@ -73,19 +95,20 @@ fn paint_soup(pen: Pen, survey: Survey) {
     pen.fill(:evenodd)
   })
 
-  light_around_shadows(pen, survey.meter, survey.readings.filter(it => it.is_on_soup()))
+  bands = survey.readings.filter(it => it.is_on_soup()).map(it => Band.of(it))
+  light_around_shadows(pen, survey.meter, bands)
   pen.restore()
 }
 
 // Direct light goes wherever the shadows have left the canvas clear, and the card's fill goes
 // everywhere.
-fn light_around_shadows(pen: Pen, meter: Meter, readings: [Reading]) {
+fn light_around_shadows(pen: Pen, meter: Meter, bands: [Band]) {
   direct = pen.create_linear_gradient(0, -1000, 0, 1000)
   fill = pen.create_linear_gradient(0, -1000, 0, 1000)
-  for reading in readings {
-    offset = F64(reading.spot.x + 1000) / 2000.0
-    shaded = tone(reading.brightness.fill)
-    lit = tone(reading.brightness.fill + meter.direct_beside_bowl(reading.spot))
+  for band in bands {
+    offset = F64(band.at.x + 1000) / 2000.0
+    shaded = tone(band.fill)
+    lit = tone(band.fill + meter.direct_beside_bowl(band.at))
     direct.add_color_stop(offset, gray(lit - shaded))
     fill.add_color_stop(offset, gray(shaded))
   }
@@ -114,6 +137,7 @@ fn paint_bowl(pen: Pen, meter: Meter) {
 }
 
 // Fills the path, blending from a surface on the right of the bowl to its twin on the left.
+// Wherever a card's full shadow falls between them, only the fill is left.
 fn shade_across(pen: Pen, meter: Meter, right: Surface) {
   left = Surface {
     at: Point(-right.at.x, right.at.y),
@@ -121,11 +145,30 @@ fn shade_across(pen: Pen, meter: Meter, right: Surface) {
   }
 
   blend = pen.create_linear_gradient(0, left.at.x, 0, right.at.x)
-  blend.add_color_stop(0, gray(tone(meter.read(left).total())))
-  blend.add_color_stop(1, gray(tone(meter.read(right).total())))
+  (first, last) = (meter.read(left), meter.read(right))
+  is_shaded = List.filled_by(steps_across_bowl + 1, step => {
+    x = left.at.x + (right.at.x - left.at.x) * step / steps_across_bowl
+    meter.is_behind_cards(Point(x, right.at.y))
+  })
+
+  for step, is_dark in is_shaded {
+    // A gradient with many stops is slow to paint, so there are none within an even stretch.
+    if is_shaded.get(step - 1) == is_dark and is_shaded.get(step + 1) == is_dark { continue }
+    share = F64(step) / F64(steps_across_bowl)
+    level = if is_dark {
+      mix(tone(first.fill), tone(last.fill), share)
+    } else {
+      mix(tone(first.total()), tone(last.total()), share)
+    }
+
+    blend.add_color_stop(share, gray(level))
+  }
+
   pen.fill_style = blend
   pen.fill()
 }
+
+fn mix(from: F64, to: F64, share: F64) -> F64 { from + (to - from) * share }
 
 // Like film, this rolls off toward white, and leaves a little detail where there's no light.
 fn tone(brightness: F64) -> F64 { (1.0 - (-3.4 * brightness - 0.07).exp()).sqrt() }

@@ -1,5 +1,7 @@
 import test_tabs { BrowserTab, TestColor, css, open_tab, role }
-import ../steps { drag, turn_to }
+import ../rules/geometry { Point }
+import ../rules/scene { Card, Light, Scene }
+import ../steps { drag, open_with, turn_to }
 
 with test_tabs
 
@@ -12,9 +14,9 @@ fn from_overhead() -> BrowserTab {
 }
 
 // From overhead, the picture is a map that's 490 mm square, with the side view's x running down it.
-fn color_at(tab: BrowserTab, x: F64) -> TestColor {
+fn color_at(tab: BrowserTab, x: F64, across: F64 = 0.0) -> TestColor {
   size = tab.bounding_box(css("#photo")).width
-  tab.color_at(css("#photo"), size / 2.0, size * (0.43 + x / 490.0))
+  tab.color_at(css("#photo"), size * (0.5 + across / 490.0), size * (0.43 + x / 490.0))
 }
 
 test "the shadow falls away from the window, and the white card lifts it" {
@@ -48,4 +50,43 @@ test "the picture is dark until the lamp is switched on" {
   expect color_at(tab, 200.0).r < 50
   tab.click("Switch it on")
   expect color_at(tab, 200.0).r > 150
+}
+
+test "a black card's shadow falls on the table and the soup" {
+  // The card hides the lamp from all of the soup, and from the table out to x = 350.
+  tab = open_with(Scene {
+    light: Light { center: Point(-200, 600), size: 40 },
+    camera: Point(0, 330),
+    black_card: Card { center: Point(-180, 480), tilt: 90, length: 220 },
+  })
+
+  places = [(-190.0, 0.0), (-105.0, 0.0), (105.0, 0.0), (260.0, 0.0), (0.0, 220.0)]
+  for (x, across) in places { expect color_at(tab, x, across: across).r < 70 }
+  tab.click("Use the black card")
+  for (x, across) in places { expect color_at(tab, x, across: across).r > 140 }
+}
+
+test "a narrow shadow crosses the rim and the table beside the bowl, as well as the soup" {
+  // The full shadow reaches 70 each way at the rim's height, and 82 on the table.
+  tab = open_with(Scene {
+    light: Light { center: Point(0, 600), size: 40 },
+    camera: Point(0, 330),
+    black_card: Card { center: Point(0, 400), tilt: 90, length: 80 },
+  })
+
+  for across in [0.0, 126.5, 220.0] { expect color_at(tab, 0.0, across: across).r < 70 }
+  expect color_at(tab, 126.5).r > 140 and color_at(tab, 170.0, across: 220.0).r > 140
+}
+
+test "glare that a card splits in two is painted in two" {
+  // The window is mirrored from -78 to 78, and the card catches the traces from -14 to 14.
+  tab = open_with(Scene {
+    light: Light { center: Point(0, 620), size: 500 },
+    camera: Point(0, 330),
+    black_card: Card { center: Point(0, 540), tilt: 90, length: 80 },
+  })
+
+  // These places are all clear of the cream and the garnish.
+  for x in [-68.0, 68.0] { expect color_at(tab, x, across: -70.0).b > 110 }
+  for x in [-90.0, 0.0, 90.0] { expect color_at(tab, x, across: -60.0).b < 90 }
 }

@@ -83,6 +83,12 @@ pub fn Meter.direct_beside_bowl(self, at: Point) -> F64 {
   seen.sum(sample => @share_from(sample, Surface { at }))
 }
 
+pub fn Meter.is_behind_cards(self, at: Point) -> Bool {
+  @tracer.samples.all(
+    sample => @tracer.first_card_hit(Ray.between(sample, at), one_step) is not none
+  )
+}
+
 pub fn Meter.fill_from(self, patch: Patch, surface: Surface) -> F64 {
   claim result == 0.0 or is_clear(@tracer.set, Ray.between(patch.surface.at, surface.at), one_step)
 

@@ -9,7 +9,12 @@ const far = 4000.0
 
 pub type Shape = List<Vector>
 
-const whole_room: Shape = [Vector(-far, -far), Vector(far, -far), Vector(far, far), Vector(-far, far)]
+const whole_room: Shape = [
+  Vector(-far, -far),
+  Vector(far, -far),
+  Vector(far, far),
+  Vector(-far, far),
+]
 
 // Together these cover all that the source can't see. They all wind the same way, so where they
 // overlap in one path they don't cancel out.
