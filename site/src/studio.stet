@@ -33,6 +33,10 @@ live real_set = if @is_guessing { Scene { ..@set, white_card: none } } else { @s
 pub live measured = Survey(@real_set)
 pub live reading = @measured.readings[@probe]
 
+// The figures are of the set that's on the stage.
+tested claim Scene { ..@measured.set(), white_card: @set.white_card } == @set
+tested claim @measured.set().white_card == if @is_guessing { none } else { @set.white_card }
+
 // The setup with no cards, which is what a result is compared with.
 pub live bare = Survey(Scene { light: @setup.set.light, camera: @setup.set.camera })
 live as_guessed = Survey(@guessed_set else @setup.set)

@@ -54,3 +54,12 @@ test "the edges go all the way round, with no gap" {
   for i, edge in edges { expect edge.to == edges[(i + 1) % edges.size].from }
   expect edges.map(edge => edge.from) == outline
 }
+
+test "the outline that stops light goes round the china that's drawn, and stands on the table" {
+  for corner in china_outline {
+    is_under_soup = under_soup.has(Point(corner.x.abs(), corner.y))
+    expect outline.has(corner) != is_under_soup
+  }
+
+  expect outline.map(corner => corner.y).min() == 0
+}

@@ -1,5 +1,6 @@
 import test_tabs { css, open_tab }
-import ../steps { drag, shown, turn_to }
+import ../rules/scene { Card, Light, Scene }
+import ../steps { drag, open_with, shown, turn_to }
 
 with test_tabs
 
@@ -45,4 +46,26 @@ test "no ray from the white card is drawn through the bowl" {
   expect tab.count(css(`.fill-ray[points$=" 200.0,0.0"]`)) == 16
   drag(tab, (200, -20), (-140, -20))
   expect tab.count(css(".fill-ray")) == 0
+}
+
+test "behind a black card, the beams stop and nothing is marked as lit or as glaring" {
+  // The samples run from x = -48 to 48, and the card is halfway down to the soup.
+  tab = open_with(Scene {
+    light: Light { center: Point(0, 630), size: 100 },
+    camera: Point(0, 330),
+    black_card: Card { center: Point(0, 360), tilt: 90, length: 400 },
+  })
+
+  drag(tab, (-180, -20), (0, -20))
+  expect tab.count(css(`.beam.stopped[points$=",360.0"]`)) == 24
+  expect tab.count(css(`.beam[points="48.0,630.0 24.0,360.0"]`)) == 1
+
+  // The end samples' lines past the card land at 403 and 531, so on each side 54 spots of table are
+  // in full shadow and 26 in the soft edge.
+  expect tab.count(css(`.band [fill="hsl(38 45% 3%)"]`)) == 54 + 47 + 54
+  expect tab.count(css(".glare-marks rect")) == 0
+  expect shown(tab, ".figures dd") == "54 cm | 26 cm | 0% | 0 cm"
+  tab.click("Use the black card")
+  expect tab.count(css(`.beam[points$=" 0.0,90.0"]`)) == 24
+  expect tab.count(css(".glare-marks rect")) == 7
 }
