@@ -48,9 +48,10 @@ pub fn Tracer.new(set: Scene) -> Tracer {
   }
 }
 
-// The nearest thing that the ray touches on its way to the limit.
+// The nearest thing that the ray touches on its way to the limit. A ray with no direction counts as
+// touching everything.
 pub fn Tracer.first_hit(self, ray: Ray, limit: Reach) -> Hit? {
-  claim if result is none { is_clear(@set, ray, limit) }
+  claim if result is none { ray.has_direction() and is_clear(@set, ray, limit) }
   claim if result is not none and ray.has_direction() { not is_clear(@set, ray, limit) }
   claim passes_nothing(@set, ray, result?.reach else limit)
 
