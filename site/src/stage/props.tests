@@ -1,6 +1,6 @@
 import test_tabs { BrowserTab, css }
 import ../rules/scene { Scene }
-import ../steps { open_with }
+import ../steps { drag, open_with, place }
 
 with test_tabs
 
@@ -30,4 +30,8 @@ test "each piece is drawn where the rays meet it" {
   // The light's face runs from (-430, 350) to (-370, 430), with a pane 8 thick behind it.
   expect spans(tab, ".pane", [-436, 350, -370, 435])
   expect spans(tab, ".glass", [-20, 589, 20, 595])
+
+  // A card that leaned the wrong way would span the same box, but couldn't be picked up here.
+  drag(tab, (-165, 261), (-165, 361))
+  expect place(tab, "Black card") == "20 cm left, 30 cm up"
 }
