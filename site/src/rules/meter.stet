@@ -66,6 +66,9 @@ pub fn Meter.brightness(self, surface: Surface, sight: Sight) -> Brightness {
 
 pub fn Meter.read(self, surface: Surface) -> Brightness {
   claim result.direct == 0.0 or sees_light(@tracer, surface.at)
+  claim result.fill == 0.0 or any patch in @patches {
+    is_clear(@tracer.set, Ray.between(patch.surface.at, surface.at), one_step)
+  }
 
   @brightness(surface, Sight(@tracer, surface.at))
 }
