@@ -1,7 +1,7 @@
 import test_tabs { BrowserTab, TestColor, css, open_tab, role }
 import ../rules/geometry { Point }
 import ../rules/scene { Card, Light, Scene }
-import ../steps { drag, open_with, turn_to }
+import ../steps { drag, open_with, shown, turn_to }
 
 with test_tabs
 
@@ -89,4 +89,28 @@ test "glare that a card splits in two is painted in two" {
   // These places are all clear of the cream and the garnish.
   for x in [-68.0, 68.0] { expect color_at(tab, x, across: -70.0).b > 110 }
   for x in [-90.0, 0.0, 90.0] { expect color_at(tab, x, across: -60.0).b < 90 }
+}
+
+test "it's dark where a card hides one part of the window, and the bowl hides the rest" {
+  // From the soup at x = -100, the rim hides the window's foot and the card hides its head.
+  over_soup = open_with(Scene {
+    light: Light { center: Point(-344, 355), size: 225 },
+    camera: Point(0, 330),
+    black_card: Card { center: Point(-223, 297), tilt: 41, length: 180 },
+  })
+
+  drag(over_soup, (-180, -20), (-100, -20))
+  expect shown(over_soup, "#tally") == "0 visible + 24 blocked = 24"
+  expect color_at(over_soup, -100.0).r < 70
+
+  // From the table at x = 140, the bowl hides the window's left and the card hides its right.
+  over_table = open_with(Scene {
+    light: Light { center: Point(129, 500), size: 375 },
+    camera: Point(0, 330),
+    black_card: Card { center: Point(264, 200), tilt: -68, length: 355 },
+  })
+
+  drag(over_table, (-180, -20), (140, -20))
+  expect shown(over_table, "#tally") == "0 visible + 24 blocked = 24"
+  expect color_at(over_table, 140.0).r < 70
 }
