@@ -1,6 +1,8 @@
 import test_tabs { BrowserTab, TestColor, css, open_tab, role }
 import ../rules/geometry { Point }
+import ../rules/placing
 import ../rules/scene { Card, Light, Scene }
+import ../rules/sight { Beam }
 import ../steps { drag, open_with, shown, turn_to }
 
 with test_tabs
@@ -113,4 +115,58 @@ test "it's dark where a card hides one part of the window, and the bowl hides th
   drag(over_table, (-180, -20), (140, -20))
   expect shown(over_table, "#tally") == "0 visible + 24 blocked = 24"
   expect color_at(over_table, 140.0).r < 70
+}
+
+// In the picture the bowl is round and the light is square, so light can come round the bowl's side
+// where the side view has none. This says that even the square's edge is behind the china.
+fn is_behind_round_bowl(beam: Beam, light: Light) -> Bool {
+  bowl.outside.any(ring => {
+    progress = F64(ring.y) / F64(beam.sample.y)
+    x = F64(beam.spot.x) + F64(beam.sample.x - beam.spot.x) * progress
+    progress <= 1.0 and Vector(x, F64(light.size) / 2.0 * progress).length() < F64(ring.x - 2)
+  })
+}
+
+fn is_out_of_reach(reading: survey.Reading, light: Light) -> Bool {
+  reading.sight.beams.all(beam => match beam.stop?.obstacle {
+    some(:bowl) => reading.is_on_soup() or is_behind_round_bowl(beam, light)
+    some(_) => true
+    none => false
+  })
+}
+
+test "down its middle, the picture is dark wherever no light can reach, whatever is in the way" {
+  set_time_limit(120s)
+  light = each(
+    Light { center: Point(-380, 250), size: 300 },
+    Light { center: Point(340, 360), size: 250 },
+    Light { center: Point(-330, 380), size: 400 },
+  )
+
+  // The card hangs in front of one half of the light.
+  var set = Scene { light, camera: Point(0, 330) }
+  half = Vector.between(light.center, each(light.face().from, light.face().to))
+  ahead = Vector.between(light.center, bowl.middle).with_length(70.0)
+  placing.put_card(edit set, :black, Card {
+    center: (Vector.to(light.center) + half * 0.6 + ahead).nearest_point(),
+    tilt: (180 - vector.rounded(half.degrees())).floor_mod(180) - 90,
+    length: max(light.size * 3 / 5, 80),
+  })
+
+  // A pixel is slow to read, so this reads the middle one of each kind of shadow. One on the very
+  // edge of a shadow could go either way.
+  readings = Survey(set).readings.filter(it => -205 <= it.spot.x <= 270)
+  var dark = Map<(Bool, Bool, Bool), List<Int>>()
+  for i in 1..readings.size - 1 {
+    if not readings[i - 1..i + 2].all(it => is_out_of_reach(it, light)) { continue }
+    stops = readings[i].sight.beams.filter_map(beam => beam.stop?.obstacle)
+    kind = (readings[i].is_on_soup(), stops.has(:bowl), stops.has(:card(:black)))
+    dark.get_or_insert(kind, []).push(readings[i].spot.x)
+  }
+
+  tab = open_with(set)
+  expect not dark.is_empty()
+  for _, xs in dark { expect color_at(tab, F64(xs[xs.size / 2])).r < 70 }
+  brightest = readings.max_by(it => it.brightness.direct) else panic("there are readings")
+  expect color_at(tab, F64(brightest.spot.x)).r > 100
 }
