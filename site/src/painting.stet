@@ -31,11 +31,18 @@ pub fn add_up<T>(pen: Pen, items: [T], paint_layer: fn(T)) {
   pen.save()
   pen.global_composite_operation = :lighter
   for item in items {
-    // A canvas has 255 levels, so this rounds up, or the layers would add up to less than solid.
-    pen.global_alpha = F64(255.ceil_div(items.size)) / 255.0
+    pen.global_alpha = layer_opacity(items.size)
     pen.begin_path()
     paint_layer(item)
   }
 
   pen.restore()
+}
+
+// A canvas has 255 levels, so this rounds up, or the layers would add up to less than solid.
+pub fn layer_opacity(layer_count: Int) -> F64 { F64(255.ceil_div(layer_count)) / 255.0 }
+
+// A gradient with many stops is slow to paint, so there are none within an even stretch.
+pub fn needs_stop<T: Equal + Copy>(levels: [T], i: Int) -> Bool {
+  levels.get(i - 1) != levels[i] or levels.get(i + 1) != levels[i]
 }

@@ -20,7 +20,7 @@ pub fn paint(pen: Pen, survey: Survey) {
 }
 
 // A sample of the light, at a place on the plane and a height above the table.
-data Source { at: Vector, height: F64 }
+data Source { sample: Point, at: Vector, height: F64 }
 
 fn sources(survey: Survey) -> List<Source> {
   List.filled_by(sample_count, i => {
@@ -31,7 +31,8 @@ fn sources(survey: Survey) -> List<Source> {
       ((F64(i * 7 % sample_count) + 0.5) / F64(sample_count) - 0.5) * F64(survey.set().light.size)
 
     // A sample that's below the rim casts an endless shadow, for which a very long one will do.
-    Source { at: Vector(across, F64(sample.x)), height: F64(max(sample.y, bowl.height + 5)) }
+    height = F64(max(sample.y, bowl.height + 5))
+    Source { sample, at: Vector(across, F64(sample.x)), height }
   })
 }
 
@@ -57,18 +58,24 @@ fn bowl_shadow(source: Source) -> List<Vector> {
 
 fn paint_table(pen: Pen, survey: Survey) {
   lens.draw_at_height(pen, survey.set().camera, 0.0)
-  painting.add_up(pen, sources(survey), source => {
+  bands = table_bands(survey)
+  add_up_shadows(pen, survey, bands, source => {
     painting.add_polygon(pen, bowl_shadow(source))
     pen.fill()
   })
 
-  light_around_shadows(pen, survey.meter, table_bands(survey))
+  light_around_shadows(pen, survey.meter, bands)
 }
 
 // A line across the picture, and the fill that it gets.
 data Band { at: Point, fill: F64 }
 
 fn Band.of(reading: Reading) -> Band { Band { at: reading.spot, fill: reading.brightness.fill } }
+
+// A gradient that runs down the picture, with room for a stop at each band.
+fn band_gradient(pen: Pen) -> CanvasGradient { pen.create_linear_gradient(0, -1000, 0, 1000) }
+
+fn Band.offset(self) -> F64 { F64(@at.x + 1000) / 2000.0 }
 
 // The survey has no spots under the bowl, but the picture shows the table on either side of it, and
 // a card's shadow can fall there.
@@ -88,29 +95,56 @@ fn table_bands(survey: Survey) -> List<Band> {
 fn paint_soup(pen: Pen, survey: Survey) {
   lens.clip_to_soup(pen, survey.set().camera)
   pen.clear_rect(-200, -200, 400, 400)
-  painting.add_up(pen, sources(survey), source => {
+  bands = survey.readings.filter(it => it.is_on_soup()).map(it => Band.of(it))
+  add_up_shadows(pen, survey, bands, source => {
     pen.rect(-200, -200, 400, 400)
     opening = cast(bowl.inner_rim, source, bowl.soup_level)
     lens.add_circle(pen, opening.center, opening.radius)
     pen.fill(:evenodd)
   })
 
-  bands = survey.readings.filter(it => it.is_on_soup()).map(it => Band.of(it))
   light_around_shadows(pen, survey.meter, bands)
   pen.restore()
+}
+
+// Leaves each pixel as opaque as the share that the bowl hides of the samples that get past the
+// cards. The others mustn't count, or one that only a card stops would let light through the bowl.
+fn add_up_shadows(pen: Pen, survey: Survey, bands: [Band], fill_shadow: fn(Source)) {
+  past_cards = bands.map(band => survey.meter.samples_past_cards(band.at))
+  pen.save()
+  pen.global_composite_operation = :lighter
+  for source in sources(survey) {
+    weight = band_gradient(pen)
+    opacities = past_cards.map(samples => shadow_opacity(source, samples))
+    for i, opacity in opacities {
+      if painting.needs_stop(opacities, i) {
+        weight.add_color_stop(bands[i].offset(), "rgb(0 0 0 / {opacity})")
+      }
+    }
+
+    pen.fill_style = weight
+    pen.begin_path()
+    fill_shadow(source)
+  }
+
+  pen.restore()
+}
+
+// A band that no sample gets to is solid, so that its blend with the next one isn't see-through.
+fn shadow_opacity(source: Source, past_cards: [Point]) -> F64 {
+  if past_cards.is_empty() { return 1.0 }
+  if past_cards.has(source.sample) { painting.layer_opacity(past_cards.size) } else { 0.0 }
 }
 
 // Direct light goes wherever the shadows have left the canvas clear, and the card's fill goes
 // everywhere.
 fn light_around_shadows(pen: Pen, meter: Meter, bands: [Band]) {
-  direct = pen.create_linear_gradient(0, -1000, 0, 1000)
-  fill = pen.create_linear_gradient(0, -1000, 0, 1000)
+  (direct, fill) = (band_gradient(pen), band_gradient(pen))
   for band in bands {
-    offset = F64(band.at.x + 1000) / 2000.0
     shaded = tone(band.fill)
     lit = tone(band.fill + meter.direct_beside_bowl(band.at))
-    direct.add_color_stop(offset, gray(lit - shaded))
-    fill.add_color_stop(offset, gray(shaded))
+    direct.add_color_stop(band.offset(), gray(lit - shaded))
+    fill.add_color_stop(band.offset(), gray(shaded))
   }
 
   pen.fill_style = direct
@@ -152,8 +186,7 @@ fn shade_across(pen: Pen, meter: Meter, right: Surface) {
   })
 
   for step, is_dark in is_shaded {
-    // A gradient with many stops is slow to paint, so there are none within an even stretch.
-    if is_shaded.get(step - 1) == is_dark and is_shaded.get(step + 1) == is_dark { continue }
+    if not painting.needs_stop(is_shaded, step) { continue }
     share = F64(step) / F64(steps_across_bowl)
     level = if is_dark {
       mix(tone(first.fill), tone(last.fill), share)

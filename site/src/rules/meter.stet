@@ -80,10 +80,13 @@ pub fn Meter.direct_beside_bowl(self, at: Point) -> F64 {
     misses_cards(@tracer.set, Ray.between(sample, at), one_step)
   }
 
-  seen = @tracer.samples.filter(
+  @samples_past_cards(at).sum(sample => @share_from(sample, Surface { at }))
+}
+
+pub fn Meter.samples_past_cards(self, at: Point) -> List<Point> {
+  @tracer.samples.filter(
     sample => @tracer.first_card_hit(Ray.between(sample, at), one_step) is none
   )
-  seen.sum(sample => @share_from(sample, Surface { at }))
 }
 
 pub fn Meter.is_behind_cards(self, at: Point) -> Bool {
