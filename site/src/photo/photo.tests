@@ -170,3 +170,19 @@ test "down its middle, the picture is dark wherever no light can reach, whatever
   brightest = readings.max_by(it => it.brightness.direct) else panic("there are readings")
   expect color_at(tab, F64(brightest.spot.x)).r > 100
 }
+
+// The top of the rim is a ring, which this follows.
+fn rim_color_at(tab: BrowserTab, x: Int) -> TestColor {
+  color_at(tab, F64(x), across: (126.5 * 126.5 - F64(x * x)).sqrt())
+}
+
+const shaded_rim = Scene {
+  light: Light { center: Point(0, 600), size: 40 },
+  camera: Point(0, 330),
+  black_card: Card { center: Point(6, 400), tilt: 90, length: 80 },
+}
+
+test "the rim is dark near the end of a card's full shadow" {
+  // At the rim's height, the full shadow runs from -55 to 85.
+  expect rim_color_at(open_with(shaded_rim), 77).r < 70
+}
