@@ -2,7 +2,8 @@ import test_tabs { BrowserTab, TestColor, css, open_tab, role }
 import ../rules/geometry { Point }
 import ../rules/placing
 import ../rules/scene { Card, Light, Scene }
-import ../rules/sight { Beam }
+import ../rules/sight { Beam, Sight }
+import ../rules/tracer { Tracer }
 import ../steps { drag, open_with, shown, turn_to }
 
 with test_tabs
@@ -185,4 +186,27 @@ const shaded_rim = Scene {
 test "the rim is dark near the end of a card's full shadow" {
   // At the rim's height, the full shadow runs from -55 to 85.
   expect rim_color_at(open_with(shaded_rim), 77).r < 70
+}
+
+test "a card's full shadow on the rim is as wide as the tracer says, wherever it falls" {
+  set_time_limit(120s)
+  tab = open_with(shaded_rim)
+  var set = shaded_rim
+
+  // A bigger lamp leaves a narrower full shadow, and the last is under 2 cm wide.
+  for (size, x) in [(40, -6), (40, 1), (80, -3), (80, 8), (130, 4)] {
+    card = set.black_card else panic("the card is there")
+    drag(tab, (card.center.x, 400), (x, 400))
+    tab.type("Size of the light", "{size}")
+    placing.move(edit set, :card(:black), Point(x, 400))
+    placing.resize_light(edit set, size)
+    tracer = Tracer(set)
+    shadow =
+      List.filled_by(241, i => i - 120).filter(it => Sight(tracer, Point(it, 111)).visible == 0)
+
+    // The page measures every 5 mm, and a pixel is about 2 across.
+    [first, .., last] = shadow else panic("there's a full shadow")
+    expect rim_color_at(tab, first + 7).r < 70 and rim_color_at(tab, last - 7).r < 70
+    expect rim_color_at(tab, last + 12).r > 70
+  }
 }
