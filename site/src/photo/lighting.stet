@@ -11,8 +11,6 @@ import ../rules/survey { Reading, Survey, spot_width }
 import ../rules/vector { Vector, rounded }
 import ./lens
 
-const steps_across_bowl = 12
-
 pub fn paint(pen: Pen, survey: Survey) {
   paint_table(pen, survey)
   paint_bowl(pen, survey.meter)
@@ -180,14 +178,15 @@ fn shade_across(pen: Pen, meter: Meter, right: Surface) {
 
   blend = pen.create_linear_gradient(0, left.at.x, 0, right.at.x)
   (first, last) = (meter.read(left), meter.read(right))
-  is_shaded = List.filled_by(steps_across_bowl + 1, step => {
-    x = left.at.x + (right.at.x - left.at.x) * step / steps_across_bowl
+  steps = (right.at.x - left.at.x).ceil_div(spot_width)
+  is_shaded = List.filled_by(steps + 1, step => {
+    x = left.at.x + (right.at.x - left.at.x) * step / steps
     meter.is_behind_cards(Point(x, right.at.y))
   })
 
   for step, is_dark in is_shaded {
     if not painting.needs_stop(is_shaded, step) { continue }
-    share = F64(step) / F64(steps_across_bowl)
+    share = F64(step) / F64(steps)
     level = if is_dark {
       mix(tone(first.fill), tone(last.fill), share)
     } else {

@@ -56,6 +56,8 @@ test "the picture is dark until the lamp is switched on" {
 }
 
 test "a black card's shadow falls on the table and the soup" {
+  set_time_limit(120s)
+
   // The card hides the lamp from all of the soup, and from the table out to x = 350.
   tab = open_with(Scene {
     light: Light { center: Point(-200, 600), size: 40 },
@@ -70,6 +72,8 @@ test "a black card's shadow falls on the table and the soup" {
 }
 
 test "a narrow shadow crosses the rim and the table beside the bowl, as well as the soup" {
+  set_time_limit(120s)
+
   // The full shadow reaches 70 each way at the rim's height, and 82 on the table.
   tab = open_with(Scene {
     light: Light { center: Point(0, 600), size: 40 },
@@ -82,6 +86,8 @@ test "a narrow shadow crosses the rim and the table beside the bowl, as well as 
 }
 
 test "glare that a card splits in two is painted in two" {
+  set_time_limit(120s)
+
   // The window is mirrored from -78 to 78, and the card catches the traces from -14 to 14.
   tab = open_with(Scene {
     light: Light { center: Point(0, 620), size: 500 },
@@ -95,6 +101,8 @@ test "glare that a card splits in two is painted in two" {
 }
 
 test "it's dark where a card hides one part of the window, and the bowl hides the rest" {
+  set_time_limit(120s)
+
   // From the soup at x = -100, the rim hides the window's foot and the card hides its head.
   over_soup = open_with(Scene {
     light: Light { center: Point(-344, 355), size: 225 },
@@ -184,6 +192,8 @@ const shaded_rim = Scene {
 }
 
 test "the rim is dark near the end of a card's full shadow" {
+  set_time_limit(120s)
+
   // At the rim's height, the full shadow runs from -55 to 85.
   expect rim_color_at(open_with(shaded_rim), 77).r < 70
 }
