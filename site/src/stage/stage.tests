@@ -59,3 +59,26 @@ test "the arrow keys move the piece that has the focus" {
   tab.press_in("Window", "shift+right")
   expect place(tab, "Window") == "28 cm left, 34 cm up"
 }
+
+test "a size that's set with the other hand isn't undone by a drag of the light" {
+  tab = open_tab("/")
+  tab.finger_down(css("#stage"), -330.0, -330.0)
+  tab.finger_move(css("#stage"), -300.0, -330.0)
+  tab.type("Size of the light", "200")
+  tab.finger_move(css("#stage"), -250.0, -330.0)
+  tab.finger_up()
+  expect tab.value("Size of the light") == "200"
+  expect place(tab, "Window") == "25 cm left, 33 cm up"
+}
+
+test "a touch that the device calls off puts back its own drag, and no other" {
+  tab = open_tab("/")
+  tab.finger_down(css("#stage"), -330.0, -330.0)
+  tab.finger_move(css("#stage"), -130.0, -430.0)
+
+  // This one isn't from the finger, as when a tablet rejects a palm.
+  tab.fire_event(css("#stage"), "pointercancel")
+  expect place(tab, "Window") == "13 cm left, 43 cm up"
+  tab.cancel_touch()
+  expect place(tab, "Window") == "33 cm left, 33 cm up"
+}
