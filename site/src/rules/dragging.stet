@@ -9,8 +9,48 @@ pub type End = first | second
 // A piece is moved by its body, and resized or tilted by one of its ends.
 pub type Grip = body(Piece) | light_end(End) | card_end(Shade, End)
 
-// A drag always starts again from the scene that it began with, so rounding doesn't build up.
+// The two scenes differ only in what the grip is for.
+spec fn keeps_the_rest(grip: Grip, before: Scene, after: Scene) -> Bool {
+  match grip {
+    :body(:light) =>
+      after == Scene { ..before, light: after.light } and after.light.size == before.light.size
+    :light_end(_) => after == Scene { ..before, light: after.light }
+    :body(:camera) => after == Scene { ..before, camera: after.camera }
+    :body(:card(shade)) => keeps_all_but_card(shade, before, after)
+      and after.card(shade)?.tilt == before.card(shade)?.tilt
+      and after.card(shade)?.length == before.card(shade)?.length
+    :card_end(shade, _) => keeps_all_but_card(shade, before, after)
+  }
+}
+
+spec fn keeps_all_but_card(held: Shade, before: Scene, after: Scene) -> Bool {
+  after.light == before.light
+    and after.camera == before.camera
+    and (after.card(held) is none) == (before.card(held) is none)
+    and every shade: Shade { shade == held or after.card(shade) == before.card(shade) }
+}
+
+// Each move is measured from the start, so rounding doesn't build up.
+pub type Drag { grip: Grip, start: Scene, from: Vector }
+
+pub fn Drag.new(grip: Grip, set: Scene, at: Vector) -> Drag { Drag { grip, start: set, from: at } }
+
+pub fn Drag.move_to(edit self, set: Scene, to: Vector) -> Scene {
+  // Whatever else has been done to the set since the drag began, it isn't undone.
+  claim keeps_the_rest(@grip, set, result)
+
+  pulled(@start, @grip, to - @from)
+}
+
+pub fn Drag.put_back(self, set: Scene) -> Scene {
+  claim keeps_the_rest(@grip, set, result)
+
+  @start
+}
+
 pub fn pulled(start: Scene, grip: Grip, pull: Vector) -> Scene {
+  claim keeps_the_rest(grip, start, result)
+
   var set = start
   match grip {
     :body(piece) => if set.position(piece) is some(at) {

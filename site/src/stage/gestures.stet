@@ -1,31 +1,29 @@
 // Turns the pointer and the arrow keys into changes to the set.
-import ../rules/dragging { Grip }
-import ../rules/scene { Piece, Scene }
+import ../rules/dragging { Drag, Grip }
+import ../rules/scene { Piece }
 import ../rules/vector { Vector, rounded }
 import ../studio
 import ./frame
 
-// A drag with no grip moves the measured spot.
-data Drag { pointer: Int, grip: Grip?, from: Vector, start: Scene, layout: Int }
+// A gesture that drags nothing moves the measured spot.
+data Gesture { pointer: Int, drag: Drag?, layout: Int }
 
-var latest: Drag? = none
-live drag = if @latest?.layout == studio.layout_count { @latest } else { none }
+var latest: Gesture? = none
+live gesture = if @latest?.layout == studio.layout_count { @latest } else { none }
 
 // A piece hears a press first, but only the drawing that it bubbles to can say where it was.
 var pressed: Grip? = none
 
-pub live is_dragging = @drag is not none
+pub live is_dragging = @gesture is not none
 
 pub fn press(grip: Grip) { @pressed = grip }
 
 pub fn begin(event: PointerEvent) {
   grip = @pressed.take()
-  if event.button != 0 or (@drag is some(drag) and drag.pointer != event.id) { return }
-  @latest = Drag {
+  if event.button != 0 or (@is_dragging and not is_in_charge(event)) { return }
+  @latest = Gesture {
     pointer: event.id,
-    grip,
-    from: frame.locate(event),
-    start: studio.set,
+    drag: grip.map(it => Drag(it, studio.set, frame.locate(event))),
     layout: studio.layout_count,
   }
 
@@ -33,25 +31,26 @@ pub fn begin(event: PointerEvent) {
 }
 
 pub fn follow(event: PointerEvent) {
-  held = @drag else return
-  if held.pointer != event.id { return }
+  if not is_in_charge(event) { return }
   at = frame.locate(event)
-  if held.grip is some(grip) {
-    studio.arrange(dragging.pulled(held.start, grip, at - held.from))
+  if edit @latest is some(held) and edit held.drag is some(drag) {
+    studio.arrange(drag.move_to(studio.set, at))
   } else {
     studio.probe_near(rounded(at.x))
   }
 }
 
 pub fn finish(event: PointerEvent) {
-  if @drag?.pointer == event.id { @latest = none }
+  if is_in_charge(event) { @latest = none }
 }
 
 // Puts back whatever is being dragged.
 pub fn cancel() {
-  if @drag is some(held) { studio.arrange(held.start) }
+  if @gesture?.drag is some(drag) { studio.arrange(drag.put_back(studio.set)) }
   @latest = none
 }
+
+fn is_in_charge(event: PointerEvent) -> Bool { @gesture?.pointer == event.id }
 
 pub fn nudge(piece: Piece, event: KeyEvent) {
   direction = direction_of(event.key) else return
