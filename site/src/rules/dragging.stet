@@ -30,22 +30,29 @@ spec fn keeps_all_but_card(held: Shade, before: Scene, after: Scene) -> Bool {
     and every shade: Shade { shade == held or after.card(shade) == before.card(shade) }
 }
 
-// Each move is measured from the start, so rounding doesn't build up.
-pub type Drag { grip: Grip, start: Scene, from: Vector }
+// Each move is measured from the start, so rounding doesn't build up. If something else changes the
+// set, the drag starts again from there.
+pub type Drag { grip: Grip, start: Scene, from: Vector, latest: Scene, at: Vector }
+  claim keeps_the_rest(@grip, @start, @latest)
 
-pub fn Drag.new(grip: Grip, set: Scene, at: Vector) -> Drag { Drag { grip, start: set, from: at } }
+pub fn Drag.new(grip: Grip, set: Scene, at: Vector) -> Drag {
+  Drag { grip, start: set, from: at, latest: set, at }
+}
 
 pub fn Drag.move_to(edit self, set: Scene, to: Vector) -> Scene {
   // Whatever else has been done to the set since the drag began, it isn't undone.
-  claim keeps_the_rest(@grip, set, result)
+  claim keeps_the_rest(old @grip, set, result)
 
-  pulled(@start, @grip, to - @from)
+  if set != @latest { self = Drag(@grip, set, @at) }
+  @latest = pulled(@start, @grip, to - @from)
+  @at = to
+  @latest
 }
 
 pub fn Drag.put_back(self, set: Scene) -> Scene {
   claim keeps_the_rest(@grip, set, result)
 
-  @start
+  if set == @latest { @start } else { set }
 }
 
 pub fn pulled(start: Scene, grip: Grip, pull: Vector) -> Scene {

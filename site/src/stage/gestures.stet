@@ -50,6 +50,10 @@ pub fn cancel() {
   @latest = none
 }
 
+pub fn call_off(event: PointerEvent) {
+  if is_in_charge(event) { cancel() }
+}
+
 fn is_in_charge(event: PointerEvent) -> Bool { @gesture?.pointer == event.id }
 
 pub fn nudge(piece: Piece, event: KeyEvent) {

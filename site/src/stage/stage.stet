@@ -35,7 +35,7 @@ pub view Stage() {
       on.pointerdown={gestures.begin(event)}
       on.pointermove={gestures.follow(event)}
       on.pointerup={gestures.finish(event)}
-      on.pointercancel={gestures.cancel()}
+      on.pointercancel={gestures.call_off(event)}
     >
       <g transform="scale(1 -1)">
         <Table/>
