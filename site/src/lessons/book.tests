@@ -77,3 +77,21 @@ test "turning the page in the middle of a drag doesn't bring the old set along" 
   tab.press("escape")
   expect place(tab, "Lamp") == "30 cm left, 42 cm up"
 }
+
+test "a card that's switched off to compare comes back where she had it" {
+  tab = open_tab("/")
+  turn_to(tab, :free)
+  push(tab, "White card", "up", 2)
+  tab.click("Use the white card")
+  tab.click("Use the white card")
+  expect place(tab, "White card") == "38 cm right, 22 cm up"
+}
+
+test "her own set is still there after she looks back at another passage" {
+  tab = open_tab("/")
+  turn_to(tab, :free)
+  push(tab, "Window", "up", 2)
+  turn_to(tab, :white_card)
+  tab.click("Next")
+  expect place(tab, "Window") == "33 cm left, 43 cm up"
+}
