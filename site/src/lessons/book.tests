@@ -1,5 +1,7 @@
-import test_tabs { css, open_tab }
-import ../steps { drag, place, point, push, shown, turn_to }
+import test_tabs { BrowserTab, css, open_tab }
+import ../rules/geometry { Point }
+import ../rules/scene { Card, Light, Scene }
+import ../steps { drag, open_with, place, point, push, shown, turn_to }
 
 with test_tabs
 
@@ -94,4 +96,51 @@ test "her own set is still there after she looks back at another passage" {
   turn_to(tab, :white_card)
   tab.click("Next")
   expect place(tab, "Window") == "33 cm left, 43 cm up"
+}
+
+type Detour = another_passage | reload | second_tab | card_off_and_on | card_off_over_reload
+
+// All that she can arrange.
+fn arrangement(tab: BrowserTab) -> List<Text> {
+  ["Window", "Camera", "White card", "Black card"].map(piece => place(tab, piece))
+    + tab.texts(css(".slider"))
+}
+
+test "nothing but Reset and New setup loses any part of her own set" {
+  set_time_limit(120s)
+  var tab = open_with(Scene {
+    light: Light { center: Point(-400, 390), size: 155 },
+    camera: Point(120, 590),
+    white_card: Card { center: Point(400, 250), tilt: -20, length: 300 },
+    black_card: Card { center: Point(-200, 200), tilt: 30, length: 105 },
+  })
+
+  drag(tab, (-180, -20), (-555, -20))
+  made = arrangement(tab)
+  for detour in Detour.all {
+    match detour {
+      :another_passage => turn_to(tab, :black_card)
+      :reload => tab.reload()
+      :second_tab => tab = open_tab("/")
+      :card_off_and_on => for _ in 0..2 { tab.click("Use the black card") }
+      :card_off_over_reload => {
+        tab.click("Use the white card")
+        tab.reload()
+        turn_to(tab, :free)
+        tab.click("Use the white card")
+      }
+    }
+
+    turn_to(tab, :free)
+    expect arrangement(tab) == made
+  }
+
+  // She began from the second setup, which has no cards.
+  tab.click("Use the black card")
+  tab.click("Reset")
+  tab.reload()
+  turn_to(tab, :free)
+  tab.click("Use the black card")
+  expect place(tab, "Lamp") == "30 cm right, 54 cm up"
+  expect place(tab, "Black card") == "21 cm left, 12 cm up"
 }
