@@ -1,9 +1,10 @@
 // The passage that's open, the set as it stands now, and the spot that's being measured.
 import ./lessons/feedback { Feedback }
 import ./lessons/lesson { Answer, Lesson }
+import ./lessons/own_set { OwnSet }
 import ./rules/dragging { Grip }
 import ./rules/placing
-import ./rules/scene { Scene, Shade }
+import ./rules/scene { Card, Scene, Shade }
 import ./rules/survey { Survey, nearest_spot }
 
 const first_setup = Lesson.spot.setups()[0]
@@ -11,6 +12,9 @@ const first_setup = Lesson.spot.setups()[0]
 pub var current = Lesson.spot
 var setup_number = 0
 pub var set = first_setup.set
+
+// A card that's switched off waits here, so that it comes back as she left it.
+var put_away = Map<Shade, Card>()
 
 // This is a position in the survey's spots.
 pub var probe = nearest_spot(first_setup.spot_x)
@@ -56,19 +60,44 @@ pub live verdict: Feedback? = match @current {
 
 pub live is_done = @verdict?.is_done else false
 
-pub fn open(chosen: Lesson, setup_number: Int = 0) {
+live as_arranged = OwnSet {
+  setup_number: @setup_number,
+  set: @set,
+  put_away: @put_away,
+  spot_x: survey.spots[@probe].x,
+}
+
+task keep_own_set {
+  run while @current == :free
+  restart on @as_arranged
+
+  own_set.save(@as_arranged)
+}
+
+pub fn open(chosen: Lesson) {
   @current = chosen
-  @setup_number = setup_number
+  @setup_number = 0
   start_over()
+  if chosen == :free and own_set.saved is some(own) { bring_back(own) }
+}
+
+// What's saved may have been written by another version of the page, or by hand.
+fn bring_back(own: OwnSet) {
+  @setup_number = own.setup_number.floor_mod(@current.setups().size)
+  @set = placing.settled(own.set)
+  @put_away = own.put_away
+  probe_near(own.spot_x)
 }
 
 pub fn next_setup() {
-  open(@current, setup_number: (@setup_number + 1) % @current.setups().size)
+  @setup_number = (@setup_number + 1) % @current.setups().size
+  start_over()
 }
 
 pub fn start_over() {
   @set = @setup.set
   @probe = nearest_spot(@setup.spot_x)
+  @put_away.clear()
   @guessed_set = none
   @layout_count += 1
 }
@@ -94,8 +123,9 @@ pub fn reshape_card(shade: Shade, tilt: Int, length: Int) {
 
 pub fn use_card(shade: Shade, is_used: Bool) {
   if is_used {
-    placing.put_card(edit @set, shade, lesson.spare_card(shade))
-  } else {
+    placing.put_card(edit @set, shade, @put_away.swap_remove(shade) else lesson.spare_card(shade))
+  } else if @set.card(shade) is some(card) {
+    @put_away[shade] = card
     @set.set_card(shade, none)
   }
 }

@@ -104,26 +104,24 @@ test "it's dark where a card hides one part of the window, and the bowl hides th
   set_time_limit(120s)
 
   // From the soup at x = -100, the rim hides the window's foot and the card hides its head.
-  over_soup = open_with(Scene {
+  over_soup = Scene {
     light: Light { center: Point(-344, 355), size: 225 },
     camera: Point(0, 330),
     black_card: Card { center: Point(-223, 297), tilt: 41, length: 180 },
-  })
-
-  drag(over_soup, (-180, -20), (-100, -20))
-  expect shown(over_soup, "#tally") == "0 visible + 24 blocked = 24"
-  expect color_at(over_soup, -100.0).r < 70
+  }
 
   // From the table at x = 140, the bowl hides the window's left and the card hides its right.
-  over_table = open_with(Scene {
+  over_table = Scene {
     light: Light { center: Point(129, 500), size: 375 },
     camera: Point(0, 330),
     black_card: Card { center: Point(264, 200), tilt: -68, length: 355 },
-  })
+  }
 
-  drag(over_table, (-180, -20), (140, -20))
-  expect shown(over_table, "#tally") == "0 visible + 24 blocked = 24"
-  expect color_at(over_table, 140.0).r < 70
+  (set, x) = each((over_soup, -100), (over_table, 140))
+  tab = open_with(set)
+  drag(tab, (-180, -20), (x, -20))
+  expect shown(tab, "#tally") == "0 visible + 24 blocked = 24"
+  expect color_at(tab, F64(x)).r < 70
 }
 
 // In the picture the bowl is round and the light is square, so light can come round the bowl's side

@@ -2,6 +2,8 @@
 // of the bowl and y up from the table. Nothing is rounded in deciding whether a ray meets a
 // segment, so no ray can slip through the corner between two of them.
 
+import json { Json }
+
 part proofs/geometry
 
 pub type Coordinate = Int where -1000 <= it <= 1000
@@ -13,7 +15,7 @@ const max_product = 8_000_000
 pub type Numerator = Int where 0 <= it <= max_product
 pub type Denominator = Int where 1 <= it <= max_product
 
-pub data Point { x: Coordinate, y: Coordinate }
+pub data Point is Json { x: Coordinate, y: Coordinate }
 pub data Segment { from: Point, to: Point }
 
 // A ray takes steps of (dx, dy) from its origin, and never ends.

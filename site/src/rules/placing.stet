@@ -26,6 +26,16 @@ pub fn move(edit set: Scene, piece: Piece, to: Point) {
   }
 }
 
+// A set that comes from outside may have a piece anywhere. One that already fits isn't changed.
+pub fn settled(wanted: Scene) -> Scene {
+  var set = wanted
+  for piece in [Piece.light, :camera, :card(:white), :card(:black)] {
+    if set.position(piece) is some(at) { move(edit set, piece, at) }
+  }
+
+  set
+}
+
 pub fn resize_light(edit set: Scene, size: Int) {
   allowed = size.clamp(scene.smallest_light, scene.largest_light)
   set.light = settled_light(Light { ..set.light, size: allowed })

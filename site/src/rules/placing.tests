@@ -70,6 +70,7 @@ test "nothing leaves the room or enters the dish" (changes: List<Change>) {
       :reshape(shade, tilt, length) => reshape_card(edit set, shade, tilt, length)
     }
 
+    expect settled(set) == set
     cards = Shade.all.filter_map(shade => set.card(shade)).map(card => card.face())
     for face in cards + [set.light.face()] {
       expect [face.from, face.to].all(end => end.x.abs() <= 600 and 0 <= end.y <= 640)

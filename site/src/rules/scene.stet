@@ -1,4 +1,5 @@
 // What stands around the bowl: one light, a camera, and perhaps a card of each color.
+import json { Json }
 import ./bowl
 import ./geometry { Point, Segment }
 import ./vector { Vector }
@@ -22,13 +23,13 @@ pub type CardLength = Int where shortest_card <= it <= longest_card
 // This is in degrees from upright, and a positive tilt leans the top to the right.
 pub type Tilt = Int where -90 <= it <= 90
 
-pub data Light { center: Point, size: LightSize }
-pub data Card { center: Point, tilt: Tilt = 0, length: CardLength }
+pub data Light is Json { center: Point, size: LightSize }
+pub data Card is Json { center: Point, tilt: Tilt = 0, length: CardLength }
 
 // A card on the set either meets the table, or is plainly off it.
 pub type PlacedCard = Card where it.is_standing() or it.foot_height() >= smallest_gap
 
-pub data Scene {
+pub data Scene is Json {
   light: Light,
   camera: Point,
   white_card: PlacedCard? = none,
@@ -39,6 +40,8 @@ pub table Shade | label: Str {
   white         | "White card"
   black         | "Black card"
 }
+
+Shade is Json
 
 pub type Piece = light | camera | card(Shade)
 

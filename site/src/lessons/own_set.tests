@@ -1,0 +1,48 @@
+import test_tabs { BrowserTab, open_blank_tab }
+import ../steps { place, push, shown, turn_to }
+
+with test_tabs
+
+fn open_with_saved(text: Str) -> BrowserTab {
+  tab = open_blank_tab()
+  tab.store(:local, "own-set", text)
+  tab.visit("/")
+  turn_to(tab, :free)
+  tab
+}
+
+// The lamp is in the soup, the camera is under the table, and the card goes through the bowl.
+const misplaced = """
+  \{
+    "setup_number": -7,
+    "set": \{
+      "light": \{"center": \{"x": 0, "y": 90}, "size": 40},
+      "camera": \{"x": 400, "y": -900},
+      "black_card": \{"center": \{"x": 0, "y": 50}, "tilt": 0, "length": 100}
+    },
+    "put_away": [],
+    "spot_x": 1000
+  }
+  """
+
+test "a saved set whose pieces don't fit the room is put right" {
+  tab = open_with_saved(misplaced)
+  expect ["Lamp", "Camera", "Black card"].map(piece => place(tab, piece))
+    == ["center, 33 cm up", "40 cm right, 18 cm up", "center, 16.7 cm up"]
+  tab.click("Reset")
+  expect place(tab, "Window") == "34 cm left, 26 cm up"
+}
+
+test "a saved set that can't be read gives way to the first setup" {
+  tab = open_with_saved(each("nonsense", misplaced.replace(`"y": 50`, `"y": 55`)))
+  expect place(tab, "Window") == "33 cm left, 33 cm up"
+}
+
+test "with no room to save, her set still lasts while the page is open" {
+  tab = open_with_saved("null")
+  tab.set_storage_full(true)
+  push(tab, "Window", "up", 2)
+  turn_to(tab, :spot)
+  turn_to(tab, :free)
+  expect place(tab, "Window") == "33 cm left, 43 cm up"
+}
