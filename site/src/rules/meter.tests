@@ -1,5 +1,6 @@
 import ./placing
 import ./scene { Light, Scene }
+import ./survey
 
 fn lamp_at(center: Point) -> Scene {
   Scene { light: Light { center, size: 40 }, camera: Point(0, 600) }
@@ -70,4 +71,56 @@ test "beside the bowl, either card casts a shadow and the bowl doesn't" {
   expect percent(Meter(Tracer(set)).direct_beside_bowl(Point(0, 0))) == 40
   set.set_card(shade, Card { center: Point(0, 300), tilt: 90, length: 200 })
   expect Meter(Tracer(set)).direct_beside_bowl(Point(0, 0)) == 0.0
+}
+
+fn is_open(set: Scene, from: Point, to: Point) -> Bool {
+  cards = scene.Shade.all.filter_map(shade => set.card(shade)).map(card => card.face())
+  not (cards + bowl.edges).any(solid => Segment { from, to }.crosses(solid))
+}
+
+// The two cosines over the distance, by way of angles.
+fn strength(from: Point, aim: Vector, to: Point, facing: Vector, nearest: F64) -> F64 {
+  path = Vector.between(from, to)
+  leaving = (path.degrees() - aim.degrees()).to_radians().cos()
+  landing = (path.degrees() + 180.0 - facing.degrees()).to_radians().cos()
+  if leaving <= 0.0 or landing <= 0.0 {
+    0.0
+  } else {
+    leaving * landing / max(path.length(), nearest)
+  }
+}
+
+// The claims are content with one open path, and so would let the rest of the light through too.
+test "a spot gets light from just the samples and the parts of the card that it can see" (
+  wanted: Scene,
+) {
+  set = placing.settled(wanted)
+  meter = Meter(Tracer(set))
+  (aim, up) = (Vector.between(set.light.center, bowl.middle), Vector(0.0, 1.0))
+  samples = set.light.samples()
+  full = samples.sum(at => strength(at, aim, bowl.middle, aim * -1.0, 1.0))
+  for i in 0..survey.spots.size by 6 {
+    spot = survey.spots[i]
+    seen = samples.filter(at => set.light.faces(spot) and is_open(set, at, spot))
+    direct = seen.sum(at => strength(at, aim, spot, up, 1.0)) / full
+    fill = meter.patches.filter(patch => is_open(set, patch.surface.at, spot)).sum(patch => {
+      half = patch.width / 2.0
+      patch.glow * half * strength(patch.surface.at, patch.surface.facing, spot, up, half)
+    })
+
+    read = meter.read(Surface { at: spot })
+    expect read.direct.is_near(direct, 1e-9) and read.fill.is_near(fill, 1e-9)
+  }
+}
+
+// The claims don't say where a patch is.
+test "whatever shines is within the white card, as that's drawn" (wanted: Scene) {
+  set = placing.settled(wanted)
+  card = set.white_card else return
+  along = Vector.between(card.face().from, card.face().to).with_length(1.0)
+  for patch in Meter(Tracer(set)).patches {
+    offset = Vector.between(card.center, patch.surface.at)
+    expect offset.dot(along).abs() <= F64(card.length) / 2.0
+    expect offset.dot(along.turned_left()).abs() <= 4.0
+  }
 }
