@@ -16,6 +16,8 @@ const lowest_camera = 180
 const card_clearance = 6
 
 pub fn move(edit set: Scene, piece: Piece, to: Point) {
+  claim if piece is :card(shade) and set.card(shade) is some(card) { fits(card.face()) }
+
   match piece {
     :light => set.light = settled_light(Light { ..set.light, center: to })
     :camera => set.camera = settled_camera(to)
@@ -43,6 +45,8 @@ pub fn resize_light(edit set: Scene, size: Int) {
 
 // A card changes around its center, except that one that's standing keeps its foot on the table.
 pub fn reshape_card(edit set: Scene, shade: Shade, tilt: Int, length: Int) {
+  claim if set.card(shade) is some(placed) { fits(placed.face()) }
+
   card = set.card(shade) else return
   reshaped = Card {
     center: if card.is_standing() { Point(card.center.x, 0) } else { card.center },
@@ -54,6 +58,12 @@ pub fn reshape_card(edit set: Scene, shade: Shade, tilt: Int, length: Int) {
 }
 
 pub fn put_card(edit set: Scene, shade: Shade, card: Card) {
+  claim set.card(shade) is some(placed)
+    and fits(placed.face())
+    and placed.tilt == card.tilt
+    and placed.length == card.length
+  claim if fits(card.face()) { set.card(shade) == card }
+
   set.set_card(shade, settled_card(card))
 }
 
