@@ -89,3 +89,24 @@ test "a white card that hides or darkens the soup is pointed out" {
   shading = Survey(Scene { ..bare.set(), white_card: before_window })
   expect on_white_card(shading, shading, bare, bare).words.ends_with("darkening the soup.")
 }
+
+test "a camera that's behind the window is told so" with test_tabs {
+  tab = open_tab("/")
+  turn_to(tab, :shine)
+  drag(tab, (120, 560), (-550, 450))
+  expect shown(tab, ".task h3, #feedback")
+    == "Try it | The window is between the camera and the soup."
+}
+
+test "a lamp that glares from inside the shot is a miss, and has to be moved out" with test_tabs {
+  tab = open_tab("/")
+  turn_to(tab, :lamp)
+  tab.click("New setup")
+  drag(tab, (-480, 280), (-60, 400))
+  tab.click("Switch it on")
+  expect shown(tab, ".task h3, #feedback, #glare")
+    == "Try it | Your guess missed. The lamp is between the camera and the soup. | 3.5 cm"
+  drag(tab, (-60, 400), (0, 400))
+  expect shown(tab, ".task h3, #feedback")
+    .starts_with("Done | Your guess missed. From here it glares on 4 cm of soup.")
+}

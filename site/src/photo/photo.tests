@@ -218,3 +218,35 @@ test "a card's full shadow on the rim is as wide as the tracer says, wherever it
     expect rim_color_at(tab, last + 12).r > 70
   }
 }
+
+// The darkest soup is redder than this, even with the lamp off.
+fn is_back_of_light(color: TestColor) -> Bool { (color.r, color.g, color.b) == (23, 19, 15) }
+
+test "a light in front of the lens shows its dark back over the soup that it hides" {
+  set_time_limit(120s)
+  tab = open_with(Scene {
+    light: Light { center: Point(0, 400), size: 300 },
+    camera: Point(0, 590),
+  })
+
+  // The soup goes on a little past its last spots, which are at 115.
+  for x in [-119.0, -60.0, 0.0, 119.0] { expect is_back_of_light(color_at(tab, x)) }
+  expect tab.is_visible(role(:img, "The window is between the camera and the soup."))
+
+  // Now it hides the spots from -75 to 75.
+  tab.type("Size of the light", "60")
+  for x in [-75.0, 75.0] { expect is_back_of_light(color_at(tab, x)) }
+  for x in [-81.0, 81.0] { expect color_at(tab, x).r > 140 }
+  expect tab.is_visible(role(:img, "The lamp is between the camera and the soup."))
+}
+
+test "a lamp that's switched off hides the soup too" {
+  tab = open_tab("/")
+  turn_to(tab, :lamp)
+  tab.click("New setup")
+  expect tab.is_visible(role(:img, "A bowl of soup in the dark"))
+  expect not is_back_of_light(color_at(tab, 65.0))
+  drag(tab, (-480, 280), (-60, 400))
+  expect tab.is_visible(role(:img, "The lamp is between the camera and the soup."))
+  expect is_back_of_light(color_at(tab, 65.0))
+}

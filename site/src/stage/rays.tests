@@ -69,3 +69,27 @@ test "behind a black card, the beams stop and nothing is marked as lit or as gla
   expect tab.count(css(`.beam[points$=" 0.0,90.0"]`)) == 24
   expect tab.count(css(".glare-marks rect")) == 7
 }
+
+test "a light that's under the camera stops its traces, and what it hides doesn't glare" {
+  tab = open_with(Scene {
+    light: Light { center: Point(0, 400), size: 300 },
+    camera: Point(0, 590),
+  })
+
+  tab.click("Traces from the camera")
+  on_light = css(`.sightline[points^="0.0,590.0 "][points$=",400.0"]:not([points*=",90.0"])`)
+  expect tab.count(on_light) == 47 and tab.count(css(".glare-marks rect")) == 0
+  expect shown(tab, ".figures dd").ends_with("96% | 0 cm")
+
+  drag(tab, (0, 590), (0, 350))
+  expect tab.count(css(`.sightline[points*=",90.0 "]`)) == 47
+  expect shown(tab, ".figures dd").ends_with("96% | 13.5 cm")
+
+  // The lamp's ends are 30 out and 190 below the camera, so they hide the soup out to 79.
+  drag(tab, (0, 350), (0, 590))
+  tab.type("Size of the light", "60")
+  expect tab.count(on_light) == 31 and shown(tab, "#glare") == "0 cm"
+  for end in ["-28.5", "28.5"] {
+    expect tab.count(css(`.sightline[points="0.0,590.0 ` + end + `,400.0"]`)) == 1
+  }
+}
