@@ -1,6 +1,6 @@
 // Traces backward from the camera, off the soup, to find out what each spot of it mirrors.
 import ./bowl
-import ./geometry { Point, Ray, Reach, meet_after, one_step }
+import ./geometry { Point, Ray, Reach, meet_after, misses, one_step, stops_by }
 import ./scene { Scene }
 import ./tracer { Hit, Tracer, is_clear, passes_nothing }
 import ./vector { Vector }
@@ -35,9 +35,15 @@ pub spec fn is_mirrored(camera: Point, ray: Ray) -> Bool {
     and ray.origin.y - ray.dy == image_y
 }
 
+// The camera's line to the spot touches neither the bowl, nor a card, nor the light.
+pub spec fn camera_sees(set: Scene, spot: Point) -> Bool {
+  view = Ray.between(set.camera, spot)
+  is_clear(set, view, one_step) and misses(view, one_step, set.light.face())
+}
+
 // The camera sees where the ray starts, and the ray gets to the light, with nothing in the way.
 pub spec fn joins_camera_to_light(set: Scene, ray: Ray, reach: Reach) -> Bool {
-  is_clear(set, Ray.between(set.camera, ray.origin), one_step)
+  camera_sees(set, ray.origin)
     and meet_after(ray, set.light.face(), reach)
     and is_clear(set, ray, reach)
 }
@@ -59,10 +65,14 @@ pub fn Reflection.new(tracer: Tracer, x: SoupX) -> Reflection {
     result.is_glare()
   }
 
+  // A spot is hidden just when something is in the camera's way.
+  claim result.is_in_view()
+    == (result.view.has_direction() and camera_sees(tracer.set, result.spot))
+
   // However a trace ends, it hasn't gone through anything.
-  claim if result.is_in_view() { is_clear(tracer.set, result.view, one_step) }
   claim match result.outcome {
     :hidden(hit) => passes_nothing(tracer.set, result.view, hit.reach)
+      and stops_by(result.view, hit.reach, tracer.set.light.face())
     :blocked(hit) => passes_nothing(tracer.set, result.bounce, hit.reach)
     :glare(reach) => passes_nothing(tracer.set, result.bounce, reach)
     :room => passes_nothing(tracer.set, result.bounce, out_of_room)
