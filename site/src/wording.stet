@@ -16,6 +16,10 @@ pub fn name_of(piece: Piece, set: Scene) -> Text {
   }
 }
 
+pub fn light_in_shot(set: Scene) -> Text {
+  "The {name_of(:light, set).lower_ascii()} is between the camera and the soup."
+}
+
 pub fn side_of(x: Int) -> Text {
   if x == 0 { return "center" }
   "{centimeters(x.abs())} {if x < 0 { "left" } else { "right" }}"

@@ -2,7 +2,7 @@
 import ../rules/scene { sample_count }
 import ../rules/survey { Reading, Survey }
 import ../rules/vector { Vector }
-import ../wording { centimeters }
+import ../wording { centimeters, light_in_shot }
 import ./lesson { Answer }
 
 pub const wanted_soft_edge = 250
@@ -56,6 +56,7 @@ pub fn on_distance(answer: Answer, now: Survey, near: Survey, far: Survey) -> Fe
 }
 
 pub fn on_shine(now: Survey) -> Feedback {
+  if now.is_light_in_shot() { return not_yet(light_in_shot(now.set())) }
   width = now.glare_width()
   if width == 0 {
     return not_yet("No trace reaches the window, so the soup looks matte.")
@@ -71,7 +72,9 @@ pub fn on_shine(now: Survey) -> Feedback {
 }
 
 pub fn on_lamp(guess: Survey, now: Survey) -> Feedback {
-  opening = if guess.glare_width() > 0 { "You guessed right." } else { "Your guess missed." }
+  was_right = guess.glare_width() > 0 and not guess.is_light_in_shot()
+  opening = if was_right { "You guessed right." } else { "Your guess missed." }
+  if now.is_light_in_shot() { return not_yet("{opening} {light_in_shot(now.set())}") }
   if now.glare_width() == 0 {
     return not_yet("{opening} Move the lamp into the blue wedge that comes up off the soup.")
   }

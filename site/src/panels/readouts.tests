@@ -33,8 +33,8 @@ test "a smaller light trades soft edge for full shadow" {
   expect tab.count(css(`.mark-shadow[d^="M-167.5 "][d$="M162.5 -5h5"]`)) == 1
 
   // The soup's average is 350 / hypot(350, 117) of the reading at its middle. From the camera at
-  // (20, 590), the lamp is mirrored in the five spots from 0 to 20.
-  expect shown(tab, ".figures dd") == "7 cm | 2 cm | 95% | 2.5 cm"
+  // (20, 590), the lamp would be mirrored in the five spots from 0 to 20, but it hides them.
+  expect shown(tab, ".figures dd") == "7 cm | 2 cm | 95% | 0 cm"
 }
 
 test "the strip shows each spot's brightness under it" {

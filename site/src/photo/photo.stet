@@ -3,9 +3,10 @@ import browser
 import ../painting { Pen }
 import ../rules/bowl
 import ../rules/glare { Reflection }
-import ../rules/scene { Shade }
 import ../rules/survey { Survey, spot_width }
+import ../rules/tracer { Obstacle }
 import ../rules/vector { Vector }
+import ../wording
 import ./dish
 import ./lens
 import ./lighting
@@ -32,6 +33,7 @@ pub view Photo(survey: Survey, is_light_off: Bool) {
 }
 
 fn describe(survey: Survey, is_light_off: Bool) -> Text {
+  if survey.is_light_in_shot() { return wording.light_in_shot(survey.set()) }
   if is_light_off { return "A bowl of soup in the dark" }
   if survey.glare_width() > 0 {
     "A bowl of soup that shines"
@@ -56,7 +58,7 @@ fn paint(survey: Survey, is_light_off: Bool) {
   pen.draw_image(light_pen.canvas, 0, 0, pen.canvas.width, pen.canvas.height)
   pen.global_composite_operation = :source_over
   if not is_light_off { paint_glare(pen, survey) }
-  paint_cards_in_shot(pen, survey)
+  paint_pieces_in_shot(pen, survey)
 }
 
 // The glare covers the same spots as in the side view, and is as wide as a square light's image
@@ -86,17 +88,27 @@ fn paint_glare(pen: Pen, survey: Survey) {
   pen.restore()
 }
 
-fn paint_cards_in_shot(pen: Pen, survey: Survey) {
+// A card, or the light's back, is a band across the picture where it hides the soup.
+fn paint_pieces_in_shot(pen: Pen, survey: Survey) {
   lens.draw_at_height(pen, survey.set().camera, F64(bowl.soup_level))
-  for shade in Shade.all {
-    pen.fill_style = if shade == :white { "#d9d6cf" } else { "#0c0c0c" }
-    for (start, length) in stretches(
-      survey.reflections,
-      it => it.outcome is :hidden(hit) and hit.obstacle == :card(shade),
-    ) {
-      pen.fill_rect(-300, start, 600, length)
+  for (obstacle, color) in [
+    (Obstacle.card(:white), "#d9d6cf"),
+    (Obstacle.card(:black), "#0c0c0c"),
+    (Obstacle.back_of_light, "#17130f"),
+  ] {
+    pen.fill_style = color
+    for (start, length) in stretches(survey.reflections, it => it.is_hidden_by(obstacle)) {
+      (top, bottom) = (past_soup(start), past_soup(start + length))
+      pen.fill_rect(-300, top, 600, bottom - top)
     }
   }
+}
+
+// The spots stop just short of the soup's edge, so a band that takes in the last one goes on to the
+// rim, or it would leave a sliver of soup.
+fn past_soup(x: F64) -> F64 {
+  if x.abs() < F64(bowl.soup_radius - spot_width) { return x }
+  F64(if x < 0.0 { -bowl.inner_rim.x } else { bowl.inner_rim.x })
 }
 
 // Where each unbroken run of chosen spots starts, and how long it is.

@@ -45,6 +45,7 @@ test "a card in front of the lens covers the part of the soup that it hides" {
   drag(tab, (380, 120), (120, 400))
   tab.type("White card's tilt", "90")
   expect color_at(tab, 105.0).b == 207 and color_at(tab, -105.0).b < 70
+  expect color_at(tab, 119.0).b == 207
 }
 
 test "the picture is dark until the lamp is switched on" {
@@ -219,7 +220,6 @@ test "a card's full shadow on the rim is as wide as the tracer says, wherever it
   }
 }
 
-// The darkest soup is redder than this, even with the lamp off.
 fn is_back_of_light(color: TestColor) -> Bool { (color.r, color.g, color.b) == (23, 19, 15) }
 
 test "a light in front of the lens shows its dark back over the soup that it hides" {
@@ -245,8 +245,10 @@ test "a lamp that's switched off hides the soup too" {
   turn_to(tab, :lamp)
   tab.click("New setup")
   expect tab.is_visible(role(:img, "A bowl of soup in the dark"))
-  expect not is_back_of_light(color_at(tab, 65.0))
+
+  // This camera is on the left, so the soup's right is at the top of its picture.
+  expect not is_back_of_light(color_at(tab, -65.0))
   drag(tab, (-480, 280), (-60, 400))
   expect tab.is_visible(role(:img, "The lamp is between the camera and the soup."))
-  expect is_back_of_light(color_at(tab, 65.0))
+  expect is_back_of_light(color_at(tab, -65.0)) and not is_back_of_light(color_at(tab, 65.0))
 }

@@ -2,7 +2,7 @@
 import ./bowl
 import ./geometry { Point, Ray, Reach, meet_after, misses, one_step, stops_by }
 import ./scene { Scene }
-import ./tracer { Hit, Tracer, is_clear, passes_nothing }
+import ./tracer { Hit, Obstacle, Tracer, is_clear, passes_nothing }
 import ./vector { Vector }
 
 // A step is at least a millimeter, so this takes any ray out of the room.
@@ -25,6 +25,11 @@ pub type Reflection {
 
 pub fn Reflection.is_glare(self) -> Bool { @outcome is :glare(_) }
 pub fn Reflection.is_in_view(self) -> Bool { @outcome is not :hidden(_) }
+
+// Whether this is the first thing that the camera meets on its way to the spot.
+pub fn Reflection.is_hidden_by(self, obstacle: Obstacle) -> Bool {
+  @outcome is :hidden(hit) and hit.obstacle == obstacle
+}
 
 // By the law of reflection, a ray leaves a level mirror as if it had come straight from the
 // camera's image, which is as far below the mirror as the camera is above it.
@@ -85,7 +90,7 @@ pub fn Reflection.new(tracer: Tracer, x: SoupX) -> Reflection {
 }
 
 fn follow(tracer: Tracer, view: Ray, bounce: Ray) -> Outcome {
-  if tracer.first_hit(view, one_step) is some(hit) { return :hidden(hit) }
+  if tracer.first_in_shot(view) is some(hit) { return :hidden(hit) }
   to_light = bounce.reach_to(tracer.set.light.face())
   if tracer.first_hit(bounce, to_light else out_of_room) is some(hit) { return :blocked(hit) }
   if to_light is some(reach) { :glare(reach) } else { :room }

@@ -106,6 +106,11 @@ pub fn Survey.glare_width(self) -> Int { spot_width * @reflections.count(it => i
 // How many millimeters of the soup the camera sees.
 pub fn Survey.width_in_view(self) -> Int { spot_width * @reflections.count(it => it.is_in_view()) }
 
+// Whether the camera sees the light's back in place of any of the soup.
+pub fn Survey.is_light_in_shot(self) -> Bool {
+  @reflections.any(it => it.is_hidden_by(:back_of_light))
+}
+
 pub fn Survey.soup_percent(self) -> Int { @average_percent(reading => reading.is_on_soup()) }
 
 // The average brightness of the table that's in full shadow in another survey.

@@ -1,7 +1,8 @@
 import ./scene { Light }
 
+// The camera is just in front of the light, which would hide the soup from any further back.
 fn overhead(size: scene.LightSize) -> Survey {
-  Survey(Scene { light: Light { center: Point(0, 440), size }, camera: Point(0, 440) })
+  Survey(Scene { light: Light { center: Point(0, 440), size }, camera: Point(0, 439) })
 }
 
 test "the nearest spot is never on the rim or off the table" {
@@ -27,6 +28,19 @@ test "a small light leaves a full shadow" {
 test "from the light's own height, the glare is half as wide as the light" {
   expect overhead(250).glare_width() == 125
   expect overhead(250).width_in_view() == 235
+}
+
+fn hidden_by_light(light: Light, camera: Point) -> List<Int> {
+  reflections = Survey(Scene { light, camera }).reflections
+  reflections.filter(it => it.is_hidden_by(:back_of_light)).map(it => it.spot.x)
+}
+
+test "the light hides the spots that are behind it, as the camera sees them" {
+  expect hidden_by_light(Light { center: Point(0, 440), size: 250 }, Point(0, 440)).size == 47
+  expect hidden_by_light(Light { center: Point(0, 400), size: 60 }, Point(0, 590))
+    == List.filled_by(31, i => -75 + 5 * i)
+  expect hidden_by_light(Light { center: Point(-60, 400), size: 60 }, Point(-150, 580))
+    == List.filled_by(21, i => 15 + 5 * i)
 }
 
 test "the table behind the light isn't counted as shadow" {

@@ -1,6 +1,6 @@
 // Follows rays through a scene, until the bowl or a card stops them.
 import ./bowl
-import ./geometry { Point, Ray, Reach, Segment, misses, stops_by }
+import ./geometry { Point, Ray, Reach, Segment, misses, one_step, stops_by }
 import ./scene { Scene, Shade, sample_count }
 
 pub type Obstacle = bowl | card(Shade) | back_of_light
@@ -54,6 +54,7 @@ pub fn Tracer.first_hit(self, ray: Ray, limit: Reach) -> Hit? {
   claim if result is none { ray.has_direction() and is_clear(@set, ray, limit) }
   claim if result is not none and ray.has_direction() { not is_clear(@set, ray, limit) }
   claim passes_nothing(@set, ray, result?.reach else limit)
+  claim (result?.reach else limit).is_within(limit)
 
   var nearest = @first_card_hit(ray, limit)
   for i, edge in bowl.edges {
@@ -76,6 +77,15 @@ pub fn Tracer.first_card_hit(self, ray: Ray, limit: Reach) -> Hit? {
   claim passes_no_card(@set, ray, result?.reach else limit)
 
   nearer(hit(ray, limit, @white_face, :card(:white)), hit(ray, limit, @black_face, :card(:black)))
+}
+
+// The nearest thing that's in the way of the camera's line to a spot. That's the only kind of ray
+// that the light itself stops.
+pub fn Tracer.first_in_shot(self, view: Ray) -> Hit? {
+  claim passes_nothing(@set, view, result?.reach else one_step)
+  claim stops_by(view, result?.reach else one_step, @set.light.face())
+
+  nearer(@first_hit(view, one_step), hit(view, one_step, @set.light.face(), :back_of_light))
 }
 
 fn hit(ray: Ray, limit: Reach, segment: Segment?, obstacle: Obstacle) -> Hit? {
