@@ -67,3 +67,16 @@ test "a low lamp doesn't shine under a black card that stands on the table" {
       == "Full shadow | 0 visible + 24 blocked = 24 | 0 cm"
   }
 }
+
+test "a spot behind the light is called that, and not a shadow" {
+  tab = open_tab("/")
+  drag(tab, (320, -20), (-590, -20))
+  expect shown(tab, "#shading, #tally") == "Behind the light | 0 visible + 24 blocked = 24"
+  expect shown(tab, ".task h3, #feedback")
+    == "Try it | This spot is behind the light, which shines only forward."
+  drag(tab, (-590, -20), (-560, -20))
+  expect shown(tab, "#shading") == "Full light"
+  drag(tab, (-560, -20), (200, -20))
+  expect shown(tab, "#feedback, #shading")
+    == "This spot sees none of the light, so it's in full shadow. | Full shadow"
+}
