@@ -61,6 +61,11 @@ pub fn Survey.new(set: Scene) -> Survey {
     }
   }
 
+  // A spot is said to be in a shadow, or in its edge, only if the light is facing it.
+  claim every reading in result.readings {
+    if reading.sight.shading() is :shadow | :soft_edge { set.light.faces(reading.spot) }
+  }
+
   // A spot glares only if it mirrors that scene's camera onto that scene's light.
   claim every reflection in result.reflections {
     if reflection.outcome is :glare(reach) {
@@ -88,6 +93,11 @@ pub fn Survey.set(self) -> Scene { @meter.tracer.set }
 pub fn Survey.table_with(self, shading: Shading) -> List<Point> {
   claim every spot in result {
     any reading in @readings { reading.spot == spot and reading.sight.shading() == shading }
+  }
+
+  // No spot of the table reads one way and is marked another.
+  claim every reading in @readings {
+    if not reading.is_on_soup() and reading.sight.shading() == shading { result.has(reading.spot) }
   }
 
   light = @set().light
