@@ -21,6 +21,10 @@ fn done(words: Str) -> Feedback { Feedback { is_done: true, words } }
 fn not_yet(words: Str) -> Feedback { Feedback { is_done: false, words } }
 
 pub fn on_spot(reading: Reading) -> Feedback {
+  if reading.sight.shading() == :behind_light {
+    return not_yet("This spot is behind the light, which shines only forward.")
+  }
+
   visible = reading.sight.visible
   if visible == 0 {
     return not_yet("This spot sees none of the light, so it's in full shadow.")

@@ -17,15 +17,20 @@ pub type Sight {
   pub readonly beams: List<Beam>,
   pub readonly visible: Int,
   pub readonly blocked: Int,
+  is_behind_light: Bool,
 }
   // Every spot's counts add up to the same total, and each is the count of the beams that it names.
   claim @visible + @blocked == sample_count
   claim @visible == @beams.count(beam => beam.arrives())
   claim @blocked == @beams.count(beam => not beam.arrives())
+  claim if @is_behind_light { @visible == 0 }
 
 pub fn Sight.new(tracer: Tracer, spot: Point) -> Sight {
   // There's one beam from each of the light's samples.
   claim every i, beam in result.beams { beam.sample == tracer.samples[i] and beam.spot == spot }
+
+  // A spot reads as being behind the light just when it is.
+  claim (result.shading() == :behind_light) == not tracer.set.light.faces(spot)
 
   // Light that arrives has touched neither the bowl nor a card.
   claim every beam in result.beams {
@@ -61,7 +66,7 @@ pub fn Sight.new(tracer: Tracer, spot: Point) -> Sight {
 
   visible = beams.count(beam => beam.arrives())
   blocked = beams.count(beam => not beam.arrives())
-  Sight { beams, visible, blocked }
+  Sight { beams, visible, blocked, is_behind_light: not tracer.set.light.faces(spot) }
 }
 
 // The card's foot is within a centimeter of the table, and its top is no lower than the sample or
@@ -89,15 +94,18 @@ fn stop_of(tracer: Tracer, sample: Point, spot: Point) -> Hit? {
   tracer.first_hit(Ray.between(sample, spot), one_step)
 }
 
+// What's behind the light is dark, but it isn't in anything's shadow.
 pub table Shading | label: Str {
   lit             | "Full light"
   soft_edge       | "Soft edge"
   shadow          | "Full shadow"
+  behind_light    | "Behind the light"
 }
 
 pub fn Sight.shading(self) -> Shading {
   claim (result == :lit) == (every beam in @beams { beam.arrives() })
-  claim (result == :shadow) == (every beam in @beams { not beam.arrives() })
+  claim (result is :shadow | :behind_light) == (every beam in @beams { not beam.arrives() })
 
+  if @is_behind_light { return :behind_light }
   if @blocked == 0 { :lit } else if @visible == 0 { :shadow } else { :soft_edge }
 }

@@ -56,7 +56,8 @@ test "no beam is drawn past anything solid" (set: Scene, spot: Point) {
 
 test "a spot behind the light sees none of it" {
   low = Scene { ..overhead, light: Light { center: Point(-400, 90), size: 100 } }
-  expect counts(low, Point(-450, 0)) == (0, 24, :shadow)
+  expect counts(low, Point(-450, 0)) == (0, 24, :behind_light)
+  expect counts(low, Point(-400, 0)) == (0, 24, :behind_light)
   expect counts(low, Point(-350, 0)) == (24, 0, :lit)
 }
 

@@ -88,8 +88,7 @@ pub fn Survey.new(set: Scene) -> Survey {
 
 pub fn Survey.set(self) -> Scene { @meter.tracer.set }
 
-// The spots of the table that have this shading. What's behind the light is dark, but it isn't in
-// anything's shadow.
+// The spots of the table that have this shading.
 pub fn Survey.table_with(self, shading: Shading) -> List<Point> {
   claim every spot in result {
     any reading in @readings { reading.spot == spot and reading.sight.shading() == shading }
@@ -100,9 +99,8 @@ pub fn Survey.table_with(self, shading: Shading) -> List<Point> {
     if not reading.is_on_soup() and reading.sight.shading() == shading { result.has(reading.spot) }
   }
 
-  light = @set().light
   @readings.filter_map(reading => {
-    if reading.is_on_soup() or not light.faces(reading.spot) { return none }
+    if reading.is_on_soup() { return none }
     if reading.sight.shading() == shading { some(reading.spot) } else { none }
   })
 }
