@@ -110,3 +110,15 @@ test "a lamp that glares from inside the shot is a miss, and has to be moved out
   expect shown(tab, ".task h3, #feedback")
     .starts_with("Done | Your guess missed. From here it glares on 4 cm of soup.")
 }
+
+test "a soft edge that runs off the table is quoted as that, and judged by its number"
+    with test_tabs {
+  tab = open_tab("/")
+  turn_to(tab, :size)
+  tab.type("Size of the light", "300")
+  drag(tab, (-300, 420), (-500, 200))
+  expect shown(tab, ".task h3, #feedback") == "Try it | The soft edge is 18.5 cm or more wide."
+  drag(tab, (-500, 200), (-330, 330))
+  expect shown(tab, ".task h3, #feedback")
+    .starts_with("Done | The soft edge is 35 cm or more wide.")
+}

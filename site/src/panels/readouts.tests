@@ -80,3 +80,19 @@ test "a spot behind the light is called that, and not a shadow" {
   expect shown(tab, "#feedback, #shading")
     == "This spot sees none of the light, so it's in full shadow. | Full shadow"
 }
+
+test "a width that runs off either end of the table says that there's more" {
+  tab = open_tab("/")
+  expect shown(tab, "#full-shadow, #soft-edge") == "12 cm | 35 cm or more"
+  drag(tab, (-330, 330), (330, 330))
+  expect shown(tab, "#full-shadow, #soft-edge") == "12 cm | 35 cm or more"
+
+  // The full shadow covers the rest of the table, so all of its edge is further out.
+  tab.type("Size of the light", "60")
+  drag(tab, (330, 330), (-500, 150))
+  expect shown(tab, "#full-shadow, #soft-edge") == "47 cm or more | 0 cm or more"
+
+  // Here the table's left end is dark only because it's behind the window.
+  turn_to(tab, :distance)
+  expect shown(tab, "#full-shadow, #soft-edge") == "9 cm | 27.5 cm"
+}
