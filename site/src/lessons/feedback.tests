@@ -1,6 +1,8 @@
 import test_tabs { css, open_tab }
 import ../rules/geometry { Point }
+import ../rules/placing
 import ../rules/scene { Card, Scene }
+import ../rules/sight { Sight }
 import ../steps { drag, place, push, shown, turn_to }
 import ./lesson { Lesson }
 
@@ -121,4 +123,25 @@ test "a soft edge that runs off the table is quoted as that, and judged by its n
   drag(tab, (-500, 200), (-330, 330))
   expect shown(tab, ".task h3, #feedback")
     .starts_with("Done | The soft edge is 35 cm or more wide.")
+}
+
+// The soft edge as a sentence should give it. It's cut short if the light faces either end of the
+// table, and some of it doesn't get there.
+fn quoted_edge(survey: Survey) -> Text {
+  light = survey.set().light
+  is_cut_short = [Point(-600, 0), Point(600, 0)].any(end => {
+    light.faces(end) and Sight(survey.meter.tracer, end).blocked > 0
+  })
+
+  "{centimeters(survey.width_of(:soft_edge))}{if is_cut_short { " or more" } else { "" }}"
+}
+
+test "every sentence that quotes a width says if the table's end cuts it short" (
+  first: Scene,
+  second: Scene,
+) {
+  (near, now) = (Survey(placing.settled(first)), Survey(placing.settled(second)))
+  expect on_size(now).words.contains(" is {quoted_edge(now)} wide.")
+  expect on_distance(:harder, now, near, now).words
+    .contains(" from {quoted_edge(near)} to {quoted_edge(now)}.")
 }

@@ -96,3 +96,28 @@ test "a width that runs off either end of the table says that there's more" {
   turn_to(tab, :distance)
   expect shown(tab, "#full-shadow, #soft-edge") == "9 cm | 27.5 cm"
 }
+
+fn is_marked_at_an_end(tab: BrowserTab, marks: Str) -> Bool {
+  dashes = tab.attribute(css(marks), "d") else panic("the marks are a path")
+  dashes.contains("M-602.5 ") or dashes.contains("M597.5 ")
+}
+
+test "wherever the light is, a figure says \"or more\" just when its marks reach an end" {
+  set_time_limit(120s)
+  tab = open_tab("/")
+  tab.type("Size of the light", "100")
+  var at = (-330, 330), seen = Set<(Bool, Bool)>()
+  for x in [-500, -300, 300, 500] {
+    for y in [150, 240, 500] {
+      drag(tab, at, (x, y))
+      at = (x, y)
+      shadow = is_marked_at_an_end(tab, ".mark-shadow")
+      edge = shadow or is_marked_at_an_end(tab, ".mark-soft-edge")
+      expect shown(tab, "#full-shadow").ends_with(" or more") == shadow
+      expect shown(tab, "#soft-edge").ends_with(" or more") == edge
+      _ = seen.add((shadow, edge))
+    }
+  }
+
+  expect seen.size == 3
+}
