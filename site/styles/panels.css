@@ -33,7 +33,7 @@
 .photo figcaption { margin: 0.45rem 0 0; color: var(--ink); font: italic 0.92rem var(--font-heading); text-align: center; }
 
 .panel { display: grid; align-content: start; gap: 0.55rem; }
-.panel header { display: flex; justify-content: space-between; align-items: baseline; font-size: 0.82rem; }
+.panel header { display: flex; flex-wrap: wrap; justify-content: space-between; align-items: baseline; gap: 0 0.5rem; font-size: 0.82rem; }
 .panel h2 { color: var(--dim); font: 600 0.7rem var(--font-sans); letter-spacing: 0.09em; text-transform: uppercase; }
 
 .pips { display: flex; gap: 2px; }
@@ -46,9 +46,12 @@
 
 .figures { display: grid; grid-template-columns: 1fr 1fr; gap: 0.6rem 0.75rem; }
 .figures div { display: block; padding-top: 0.4rem; border-top: 1px solid var(--rule); }
+/* This has a line of its own, or a drag would wrap and unwrap it at every half centimeter. */
+.figures small { display: inline-block; width: 100%; vertical-align: top; font: 400 0.78rem / 1 var(--font-sans); white-space: nowrap; }
 .figures dt { color: var(--dim); font-size: 0.78rem; }
 
 @media (max-width: 40rem) {
   .strip text { font-size: 36px; }
   .strip .note { font-size: 30px; }
+  .figures small { display: inline; vertical-align: baseline; }
 }

@@ -20,6 +20,11 @@ pub data Feedback { is_done: Bool, words: Text }
 fn done(words: Str) -> Feedback { Feedback { is_done: true, words } }
 fn not_yet(words: Str) -> Feedback { Feedback { is_done: false, words } }
 
+fn soft_edge(survey: Survey) -> Text {
+  width = centimeters(survey.width_of(:soft_edge))
+  if survey.is_cut_short(:soft_edge) { "{width} or more" } else { width }
+}
+
 pub fn on_spot(reading: Reading) -> Feedback {
   if reading.sight.shading() == :behind_light {
     return not_yet("This spot is behind the light, which shines only forward.")
@@ -41,9 +46,8 @@ pub fn on_spot(reading: Reading) -> Feedback {
 }
 
 pub fn on_size(now: Survey) -> Feedback {
-  width = now.width_of(:soft_edge)
-  edge = "The soft edge is {centimeters(width)} wide."
-  if width < wanted_soft_edge { return not_yet(edge) }
+  edge = "The soft edge is {soft_edge(now)} wide."
+  if now.width_of(:soft_edge) < wanted_soft_edge { return not_yet(edge) }
   done("{edge} That's why we hang a big white sheet in front of a small lamp.")
 }
 
@@ -53,8 +57,7 @@ pub fn on_distance(answer: Answer, now: Survey, near: Survey, far: Survey) -> Fe
     return not_yet("Now find out. Drag the window back to the dashed outline.")
   }
 
-  (before, after) = (near.width_of(:soft_edge), now.width_of(:soft_edge))
-  change = "The soft edge went from {centimeters(before)} to {centimeters(after)}."
+  change = "The soft edge went from {soft_edge(near)} to {soft_edge(now)}."
   opening = if answer == :harder { "Harder, as you said." } else { "In fact it's harder." }
   done("{opening} {change} From further away, the same window looks smaller.")
 }

@@ -1,5 +1,6 @@
 // The figures beside the stage.
 import ../rules/scene { sample_count }
+import ../rules/sight { Shading }
 import ../rules/survey { Reading, Survey }
 import ../wording { centimeters }
 
@@ -30,14 +31,19 @@ pub view SetPanel(survey: Survey) {
     <dl class="figures">
       <div>
         <dt class="key key-shadow">"Full shadow"</dt>
-        <dd id="full-shadow">{centimeters(survey.width_of(:shadow))}</dd>
+        <dd id="full-shadow"><Width survey={survey} shading={:shadow}/></dd>
       </div>
       <div>
         <dt class="key key-soft-edge">"Soft edge"</dt>
-        <dd id="soft-edge">{centimeters(survey.width_of(:soft_edge))}</dd>
+        <dd id="soft-edge"><Width survey={survey} shading={:soft_edge}/></dd>
       </div>
       <div><dt>"Light on the soup"</dt><dd>"{survey.soup_percent()}%"</dd></div>
       <div><dt>"Glare on the soup"</dt><dd id="glare">{centimeters(survey.glare_width())}</dd></div>
     </dl>
   </section>
+}
+
+view Width(survey: Survey, shading: Shading) {
+  {centimeters(survey.width_of(shading))}
+  if survey.is_cut_short(shading) { " " <small>"or more"</small> }
 }

@@ -64,7 +64,7 @@ test "a low lamp doesn't shine under a black card that stands on the table" {
   for length in ["240", "400", "395", "390"] {
     tab.type("Black card's length", length)
     expect shown(tab, "#shading, #tally, #soft-edge")
-      == "Full shadow | 0 visible + 24 blocked = 24 | 0 cm"
+      == "Full shadow | 0 visible + 24 blocked = 24 | 0 cm or more"
   }
 }
 
@@ -120,4 +120,15 @@ test "wherever the light is, a figure says \"or more\" just when its marks reach
   }
 
   expect seen.size == 3
+}
+
+test "on a phone, a width and its \"or more\" fit on one line" {
+  tab = open_tab("/")
+  drag(tab, (-330, 330), (-500, 200))
+  drag(tab, (320, -20), (-590, -20))
+  expect shown(tab, "#shading, #soft-edge") == "Behind the light | 18.5 cm or more"
+  tab.resize(360, 740)
+  expect not tab.overflows_horizontally(css("html"))
+  expect not tab.overflows_horizontally(css("#soft-edge"))
+  expect tab.bounding_box(css("#soft-edge")).height == tab.bounding_box(css("#glare")).height
 }

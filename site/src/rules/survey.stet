@@ -108,6 +108,20 @@ pub fn Survey.table_with(self, shading: Shading) -> List<Point> {
 // How many millimeters of the table have this shading.
 pub fn Survey.width_of(self, shading: Shading) -> Int { spot_width * @table_with(shading).size }
 
+// Whether the table ends before this shading does. Where a full shadow runs off it, the soft edge
+// lies further out still.
+pub fn Survey.is_cut_short(self, shading: Shading) -> Bool {
+  spec left = Sight(@meter.tracer, Point(-600, 0)).shading()
+  spec right = Sight(@meter.tracer, Point(600, 0)).shading()
+  claim if shading == :shadow { result == (left == :shadow or right == :shadow) }
+  claim if shading == :soft_edge {
+    result == (left is :soft_edge | :shadow or right is :soft_edge | :shadow)
+  }
+
+  ends = [@readings[0].sight.shading(), @readings[spots.size - 1].sight.shading()]
+  ends.has(shading) or (shading == :soft_edge and ends.has(:shadow))
+}
+
 // How many millimeters of the soup glare.
 pub fn Survey.glare_width(self) -> Int { spot_width * @reflections.count(it => it.is_glare()) }
 
