@@ -1,4 +1,5 @@
-// What each passage says about the set as it stands, and whether its task is done.
+// What each passage says about the set as it stands, and whether its task is done. Each claim
+// writes out its task's mark, so that it doesn't move along with a slip in a constant.
 import ../rules/scene { sample_count }
 import ../rules/survey { Reading, Survey }
 import ../rules/vector { Vector }
@@ -26,6 +27,8 @@ fn soft_edge(survey: Survey) -> Text {
 }
 
 pub fn on_spot(reading: Reading) -> Feedback {
+  claim result.is_done == (11 <= reading.sight.visible <= 13)
+
   if reading.sight.shading() == :behind_light {
     return not_yet("This spot is behind the light, which shines only forward.")
   }
@@ -46,12 +49,17 @@ pub fn on_spot(reading: Reading) -> Feedback {
 }
 
 pub fn on_size(now: Survey) -> Feedback {
+  claim result.is_done == (now.width_of(:soft_edge) >= 250)
+
   edge = "The soft edge is {soft_edge(now)} wide."
   if now.width_of(:soft_edge) < wanted_soft_edge { return not_yet(edge) }
   done("{edge} That's why we hang a big white sheet in front of a small lamp.")
 }
 
 pub fn on_distance(answer: Answer, now: Survey, near: Survey, far: Survey) -> Feedback {
+  claim result.is_done
+    == (Vector.between(now.set().light.center, far.set().light.center).length() <= 40.0)
+
   gap = Vector.between(now.set().light.center, far.set().light.center).length()
   if gap > near_enough {
     return not_yet("Now find out. Drag the window back to the dashed outline.")
@@ -63,6 +71,8 @@ pub fn on_distance(answer: Answer, now: Survey, near: Survey, far: Survey) -> Fe
 }
 
 pub fn on_shine(now: Survey) -> Feedback {
+  claim result.is_done == (now.glare_width() >= 50 and not now.is_light_in_shot())
+
   if now.is_light_in_shot() { return not_yet(light_in_shot(now.set())) }
   width = now.glare_width()
   if width == 0 {
@@ -79,6 +89,8 @@ pub fn on_shine(now: Survey) -> Feedback {
 }
 
 pub fn on_lamp(guess: Survey, now: Survey) -> Feedback {
+  claim result.is_done == (now.reflections.any(it => it.is_glare()) and not now.is_light_in_shot())
+
   was_right = guess.glare_width() > 0 and not guess.is_light_in_shot()
   opening = if was_right { "You guessed right." } else { "Your guess missed." }
   if now.is_light_in_shot() { return not_yet("{opening} {light_in_shot(now.set())}") }
@@ -92,6 +104,11 @@ pub fn on_lamp(guess: Survey, now: Survey) -> Feedback {
 }
 
 pub fn on_black_card(now: Survey, bare: Survey) -> Feedback {
+  claim result.is_done
+    == (now.reflections.all(it => not it.is_glare())
+      and now.soup_percent() >= 45
+      and now.width_in_view() >= bare.width_in_view())
+
   if now.width_in_view() < bare.width_in_view() { return not_yet(card_in_shot) }
   if now.glare_width() > 0 {
     return not_yet("{centimeters(now.glare_width())} of soup still glares. Cover the pink traces.")
@@ -108,6 +125,11 @@ pub fn on_black_card(now: Survey, bare: Survey) -> Feedback {
 }
 
 pub fn on_white_card(guess: Survey, now: Survey, bare: Survey, example: Survey) -> Feedback {
+  claim result.is_done
+    == (now.percent_in_shadow_of(bare) >= 12
+      and now.soup_percent() >= bare.soup_percent()
+      and now.width_in_view() >= bare.width_in_view())
+
   filled = now.percent_in_shadow_of(bare)
   var words = "Your guess lit the shadow to {guess.percent_in_shadow_of(bare)}%"
   words.add(if now.set() == guess.set() { "." } else { ", and now it's at {filled}%." })

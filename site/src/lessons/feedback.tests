@@ -1,7 +1,7 @@
-import test_tabs { css, open_tab }
+import test_tabs { BrowserTab, css, open_tab }
 import ../rules/geometry { Point }
 import ../rules/placing
-import ../rules/scene { Card, Scene }
+import ../rules/scene { Card, Light, Scene }
 import ../rules/sight { Sight }
 import ../steps { drag, place, push, shown, turn_to }
 import ./lesson { Lesson }
@@ -144,4 +144,143 @@ test "every sentence that quotes a width says if the table's end cuts it short" 
   expect on_size(now).words.contains(" is {quoted_edge(now)} wide.")
   expect on_distance(:harder, now, near, now).words
     .contains(" from {quoted_edge(near)} to {quoted_edge(now)}.")
+}
+
+// The tests below try each task at the last step short of its mark, and at the first that meets it.
+
+fn task_of(tab: BrowserTab) -> Text { shown(tab, ".task p:first-of-type") }
+fn verdict(tab: BrowserTab) -> Text { shown(tab, ".task h3, #feedback") }
+
+test "about half of the window is from 11 to 13 of its samples" with test_tabs {
+  tab = open_tab("/")
+  for (x, opening) in [
+    (340, "Try it | This spot sees 10 of 24."),
+    (345, "Done | This spot sees 11 of 24."),
+    (380, "Done | This spot sees 13 of 24."),
+    (385, "Try it | This spot sees 14 of 24."),
+  ] {
+    drag(tab, (x, -20), (x, -20))
+    expect verdict(tab).starts_with(opening)
+  }
+}
+
+test "the soft edge has to be as wide as the task says" with test_tabs {
+  tab = open_tab("/")
+  turn_to(tab, :size)
+  expect task_of(tab).ends_with(" until the soft edge is 25 cm wide.")
+  tab.type("Size of the light", "370")
+  expect verdict(tab) == "Try it | The soft edge is 24.5 cm wide."
+  tab.type("Size of the light", "375")
+  expect verdict(tab).starts_with("Done | The soft edge is 25 cm wide.")
+}
+
+test "the window has to be within 4 cm of its outline" with test_tabs {
+  tab = open_tab("/")
+  turn_to(tab, :distance)
+  tab.click("Harder")
+  drag(tab, (-190, 310), (-380, 480))
+  expect verdict(tab) == "Try it | Now find out. Drag the window back to the dashed outline."
+  drag(tab, (-380, 480), (-380, 490))
+  expect verdict(tab).starts_with("Done | Harder, as you said.")
+}
+
+test "those 4 cm are the same in every direction, and whatever she answered" {
+  setup = Lesson.distance.setups()[0]
+  (near, far) = (Survey(setup.set), Survey(setup.example else panic("it has an outline")))
+  (dx, dy) = each((40, 0), (40, 1), (0, 40), (1, 40), (24, 32), (28, 28), (28, 29))
+  var set = copy setup.set
+  set.light.center = Point(-380 + dx * each(-1, 1), 530 + dy * each(-1, 1))
+  now = Survey(set)
+  for answer in Answer.all {
+    expect on_distance(answer, now, near, far).is_done == (dx * dx + dy * dy <= 40 * 40)
+  }
+}
+
+test "as much of the soup has to shine as the task says" with test_tabs {
+  tab = open_tab("/")
+  turn_to(tab, :shine)
+  expect task_of(tab) == "Drag the camera until 5 cm of the soup shines."
+  drag(tab, (120, 560), (300, 500))
+  expect verdict(tab) == "Try it | 4.5 cm of soup shines. Keep going."
+  drag(tab, (300, 500), (360, 560))
+  expect verdict(tab).starts_with("Done | 5 cm of soup shines.")
+}
+
+test "no amount of shine will do while the light hides some soup" {
+  set = Scene { light: Light { center: Point(-150, 400), size: 250 }, camera: Point(-10, 590) }
+  now = Survey(set)
+  expect now.glare_width() >= 50 and now.width_in_view() < 235
+  expect on_shine(now) == not_yet("The window is between the camera and the soup.")
+}
+
+test "one spot of glare is enough from the lamp, and one hidden spot is too many" {
+  for (center, glare, in_view, is_done, opening) in [
+    (Point(560, 600), 0, 235, false, "Your guess missed. Move the lamp"),
+    (Point(410, 600), 5, 235, true, "You guessed right. From here"),
+    (Point(-80, 510), 20, 230, false, "Your guess missed. The lamp is between"),
+    (Point(-160, 360), 0, 230, false, "Your guess missed. The lamp is between"),
+  ] {
+    var set = Lesson.lamp.setups()[1].set
+    set.light.center = center
+    now = Survey(set)
+    expect (now.glare_width(), now.width_in_view()) == (glare, in_view)
+    expect on_lamp(now, now).is_done == is_done and on_lamp(now, now).words.starts_with(opening)
+  }
+}
+
+test "a right guess doesn't count once the lamp is moved into the shot" with test_tabs {
+  tab = open_tab("/")
+  turn_to(tab, :lamp)
+  tab.click("New setup")
+  drag(tab, (-480, 280), (0, 400))
+  tab.click("Switch it on")
+  drag(tab, (0, 400), (-60, 400))
+  expect verdict(tab) == "Try it | You guessed right. The lamp is between the camera and the soup."
+}
+
+test "the black card has to take all the glare, and leave the light that the task says"
+    with test_tabs {
+  tab = open_tab("/")
+  turn_to(tab, :black_card)
+  expect task_of(tab).ends_with(" all the glare, but keep the light on the soup at 45% or more.")
+  var at = (-520, 120)
+  for (to, opening) in [
+    ((-240, 170), "Try it | 0.5 cm of soup still glares."),
+    ((-240, 180), "Done | The glare is gone, and the soup still reads 52%."),
+    ((-170, 150), "Try it | The glare is gone, but the soup is down to 44%."),
+    ((-150, 120), "Done | The glare is gone, and the soup still reads 45%."),
+    ((350, 130), "Try it | The card is between the camera and the soup."),  // It hides one spot.
+  ] {
+    drag(tab, at, to)
+    at = to
+    expect verdict(tab).starts_with(opening)
+  }
+}
+
+test "the white card has to fill the shadow as far as the task says" with test_tabs {
+  tab = open_tab("/")
+  turn_to(tab, :white_card)
+  expect task_of(tab).contains(" to an average of 12%, without hiding or darkening the soup?")
+  drag(tab, (550, 480), (370, 120))
+  tab.click("Put the card there")
+  expect verdict(tab).starts_with("Try it | Your guess lit the shadow to 11%. Ours")
+  drag(tab, (370, 120), (350, 120))
+  expect verdict(tab).starts_with("Done | Your guess lit the shadow to 11%, and now it's at 12%.")
+}
+
+test "the white card may not hide one spot of soup, or take one percent of its light" {
+  bare = Survey(Scene { ..Lesson.white_card.setups()[0].set, white_card: none })
+  tall = Card { center: Point(280, 240), tilt: -60, length: 400 }
+  hiding = Survey(Scene { ..bare.set(), white_card: tall })
+  expect hiding.percent_in_shadow_of(bare) >= 12
+  expect hiding.width_in_view() == bare.width_in_view() - 5
+  expect not on_white_card(hiding, hiding, bare, bare).is_done
+
+  leaning = Card { center: Point(-40, 320), tilt: 30, length: 240 }
+  shading = Survey(Scene { ..bare.set(), white_card: leaning })
+  expect shading.soup_percent() == bare.soup_percent() - 1
+  expect on_white_card(shading, shading, bare, bare).words.ends_with("darkening the soup.")
+
+  // A card that makes no difference to the soup isn't blamed.
+  expect on_white_card(bare, bare, bare, bare).words.ends_with("gets 0%.")
 }
