@@ -1,6 +1,6 @@
 // How the page names and measures things.
 import ./rules/geometry { Point }
-import ./rules/scene { Piece, Scene }
+import ./rules/scene { Light, Piece, Scene }
 
 pub fn centimeters(millimeters: Int) -> Text {
   "{(F64(millimeters) / 10.0).to_fixed(if millimeters % 10 == 0 { 0 } else { 1 })} cm"
@@ -10,11 +10,13 @@ expect [0, 5, 120, 125].map(centimeters) == ["0 cm", "0.5 cm", "12 cm", "12.5 cm
 
 pub fn name_of(piece: Piece, set: Scene) -> Text {
   match piece {
-    :light => if set.light.is_lamp() { "Lamp" } else { "Window" }
+    :light => name_of_light(set.light)
     :camera => "Camera"
     :card(shade) => shade.label
   }
 }
+
+pub fn name_of_light(light: Light) -> Text { if light.is_lamp() { "Lamp" } else { "Window" } }
 
 pub fn light_in_shot(set: Scene) -> Text {
   "The {name_of(:light, set).lower_ascii()} is between the camera and the soup."
