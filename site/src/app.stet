@@ -3,6 +3,7 @@ import ./panels/controls { Controls }
 import ./panels/readouts { SetPanel, SpotPanel }
 import ./photo/photo { Photo }
 import ./rules/geometry { Point }
+import ./shoot/move_sheet { MoveSheet }
 import ./stage/gestures
 import ./stage/stage { Stage }
 import ./stage/strip { Strip }
@@ -23,6 +24,7 @@ view Page() {
         <p class="nothing-to-measure">"The lamp is off, so there's nothing to measure yet."</p>
       } else {
         <Strip readings={studio.measured.readings} probed={studio.reading} to_fill={@to_fill}/>
+        if studio.is_shooting { <MoveSheet/> }
         <Controls/>
       }
     </div>

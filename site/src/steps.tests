@@ -31,7 +31,7 @@ pub fn push(tab: BrowserTab, piece: Str, direction: Str, times: Int) {
   for _ in 0..times { tab.press_in(piece, "shift+{direction}") }
 }
 
-// Opens the last passage, and arranges a scene there by hand.
+// Opens passage 8, and arranges a scene there by hand.
 pub fn open_with(set: Scene) -> BrowserTab {
   tab = open_tab("/")
   turn_to(tab, :free)

@@ -16,7 +16,9 @@ pub fn name_of(piece: Piece, set: Scene) -> Text {
   }
 }
 
-pub fn name_of_light(light: Light) -> Text { if light.is_lamp() { "Lamp" } else { "Window" } }
+pub fn name_of_light(light: Light) -> Text {
+  if light.is_lamp() { "Lamp" } else { "Window" }
+}
 
 pub fn light_in_shot(set: Scene) -> Text {
   "The {name_of(:light, set).lower_ascii()} is between the camera and the soup."

@@ -36,6 +36,12 @@
 .panel header { display: flex; flex-wrap: wrap; justify-content: space-between; align-items: baseline; gap: 0 0.5rem; font-size: 0.82rem; }
 .panel h2 { color: var(--dim); font: 600 0.7rem var(--font-sans); letter-spacing: 0.09em; text-transform: uppercase; }
 
+.sheet { grid-template: "title buttons" auto "lines buttons" 1fr / minmax(0, 1fr) auto; gap: 0.3rem 1rem; margin: 0.75rem 0 0; padding: 0.7rem 0.9rem; border: 1px solid var(--rule); border-radius: 0.6rem; font-size: 0.9rem; }
+.sheet :is(p, ul) { grid-area: lines; min-height: 3lh; margin: 0; padding: 0; line-height: 1.35; list-style: none; }
+.sheet li { margin: 0; }
+.sheet p { color: var(--dim); }
+.sheet-buttons { grid-area: buttons; display: grid; align-content: center; gap: 0.4rem; }
+
 .pips { display: flex; gap: 2px; }
 .pips span { flex: 1; height: 1.75rem; border-radius: 2px; background: var(--direct); }
 .pips .stopped { background: #3a4160; }
@@ -53,5 +59,9 @@
 @media (max-width: 40rem) {
   .strip text { font-size: 36px; }
   .strip .note { font-size: 30px; }
+  .sheet { grid-template: "title" "lines" "buttons" / minmax(0, 1fr); }
+  .sheet :is(p, ul) { min-height: 0; }
+  .sheet li + li { margin-top: 0.3rem; }
+  .sheet-buttons { grid-template-columns: 1fr 1fr; margin-top: 0.3rem; }
   .figures small { display: inline; vertical-align: baseline; }
 }

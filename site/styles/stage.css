@@ -31,6 +31,9 @@
 .unlit .pane { fill: #8d8474; }
 .example { fill: none; stroke: var(--chalk); stroke-width: 2.5; stroke-dasharray: 9 7; }
 .board-black { fill: #050505; stroke: #b9b2a6; stroke-width: 1.5; }
+.planned :is(.housing, .board) { fill: none; stroke: var(--chalk); stroke-width: 2.5; stroke-dasharray: 9 5; }
+.planned .pane { fill: none; }
+.planned .board-black { stroke: var(--stopped); }
 
 .movable, .handle { cursor: grab; outline: none; }
 .dragging, .dragging * { cursor: grabbing; }
@@ -62,5 +65,6 @@
   .stage text { font-size: 34px; }
   .stage .scale { font-size: 28px; }
   .beam, .fill-ray { stroke-width: 2.4; }
+  .planned :is(.housing, .board) { stroke-width: 4; }
   .knob { r: 15px; stroke-width: 5; }
 }

@@ -3,6 +3,7 @@ import icons { Icon }
 import widgets/tabs
 import widgets/tooltips
 import ../rules/scene { Shade }
+import ../shoot/attempt
 import ../studio
 import ./lesson { Answer, Lesson }
 import ./passage { Passage, task_of }
@@ -55,8 +56,8 @@ view Task() {
         "Try it"
       }
     </h3>
-    <p>{task_of(studio.current)}</p>
-    if studio.current == :free { <CardSwitches/> }
+    <p>{task_of(studio.current, attempt.shoot.brief)}</p>
+    if studio.current is :free | :shoot { <CardSwitches/> }
     if studio.is_guessing { <GuessButtons/> }
     <p id="feedback" role="status">{studio.verdict?.words else ""}</p>
   </section>
@@ -93,7 +94,11 @@ view CardSwitches() {
 view Footer() {
   <footer class="row">
     <button class="ghost" on.click={studio.start_over()}>"Reset"</button>
-    if studio.current.setups().size > 1 {
+    if studio.is_shooting {
+      <button class="end" class.primary={studio.is_done} on.click={studio.next_brief()}>
+        "Next brief" <Icon name={icons.arrow_right}/>
+      </button>
+    } else if studio.current.setups().size > 1 {
       <button class="ghost" on.click={studio.next_setup()}>"New setup"</button>
     }
     if studio.current.next() is some(next) {

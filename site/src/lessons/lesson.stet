@@ -3,6 +3,7 @@ import ../rules/dragging { Grip }
 import ../rules/geometry { Point }
 import ../rules/placing
 import ../rules/scene { Card, Light, Scene, Shade }
+import ../shoot/brief { Brief }
 
 // A passage that asks for a guess hides its answer until one has been made.
 pub table Lesson | title: Str                 | is_about_glare: Bool | asks_for_guess: Bool {
@@ -14,6 +15,7 @@ pub table Lesson | title: Str                 | is_about_glare: Bool | asks_for_
   black_card     | "Cut the glare"            | true                 | false
   white_card     | "Fill the shadow"          | false                | true
   free           | "Your own set"             | false                | false
+  shoot          | "The shoot"                | false                | false
 }
 
 pub table Answer | label: Str {
@@ -24,7 +26,7 @@ pub table Answer | label: Str {
 
 pub fn Lesson.next(self) -> Lesson? { Lesson.all.get(Int(self) + 1) }
 
-// Each passage frees only the pieces that it's about.
+// Each passage frees only the pieces that it's about. In the shoot, that's up to the brief.
 pub table allows(lesson: Lesson, grip: Grip) -> Bool {
   :free                      | _                                  => true
   :spot or :size             | :body(:light) or :light_end(_)     => true
@@ -70,6 +72,7 @@ pub fn Lesson.setups(self) -> List<Setup> {
       setup(Point(300, 540), 60, Point(430, 400), spot_x: -180),
       setup(Point(-340, 260), 400, Point(0, 590), spot_x: 200).with_card(:black, Point(-210, 120)),
     ]
+    :shoot => Brief.all.map(brief => Setup { set: brief.opening(), spot_x: brief.spot_x })
   }
 }
 

@@ -1,4 +1,4 @@
-// The set that she arranges in the last passage. The browser keeps it from one visit to the next.
+// The set that she arranges in passage 8. The browser keeps it from one visit to the next.
 import json { Json }
 import storage
 import ../rules/geometry { Coordinate }

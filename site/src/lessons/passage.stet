@@ -1,5 +1,6 @@
 // The words of each passage.
 import ../rules/scene { sample_count }
+import ../shoot/brief { Brief }
 import ../wording { centimeters }
 import ./feedback
 import ./lesson { Lesson }
@@ -86,10 +87,15 @@ pub view Passage(lesson: Lesson) {
         <dd>"stand a white card where it sees both the light and the shadow."</dd>
       </dl>
     }
+    :shoot => {
+      <p>
+        "Real stands are heavy, so here you drag only a plan. The light won't change until you move the stands, and each piece that you move counts."
+      </p>
+    }
   }
 }
 
-pub fn task_of(lesson: Lesson) -> Text {
+pub fn task_of(lesson: Lesson, brief: Brief) -> Text {
   match lesson {
     :spot => "Slide the pin along the table to a spot that sees about half of the window."
     :size => "Pull a round handle on the lamp until the soft edge is {centimeters(feedback.wanted_soft_edge)} wide."
@@ -99,5 +105,12 @@ pub fn task_of(lesson: Lesson) -> Text {
     :black_card => "Drag the black card to remove all the glare, but keep the light on the soup at {feedback.wanted_soup_percent}% or more."
     :white_card => "Where will the card light the shadow to an average of {feedback.wanted_fill_percent}%, without hiding or darkening the soup?"
     :free => "Light a bowl for the cover."
+    :shoot => "{brief.title}. {request_of(brief)}"
   }
+}
+
+table request_of(brief: Brief) -> Str {
+  :noon_sun       => "The photographer wants a crisp shadow and a small glint."
+  :soft_and_matte => "The photographer wants a gentle shadow and no shine."
+  :real_window    => "This window can't move, so tame it with the cards."
 }

@@ -8,7 +8,7 @@ import ../steps { drag, open_with, shown, turn_to }
 
 with test_tabs
 
-// Opens the last passage, with the camera straight overhead.
+// Opens passage 8, with the camera straight overhead.
 fn from_overhead() -> BrowserTab {
   tab = open_tab("/")
   turn_to(tab, :free)

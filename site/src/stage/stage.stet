@@ -41,6 +41,7 @@ pub view Stage() {
         <Table/>
         <Bowl/>
         if studio.example is some(example) { <Outline example={example}/> }
+        <StillStanding/>
         <Pieces/>
         if not studio.is_light_off {
           <ShadowMarks survey={studio.measured}/>
@@ -84,6 +85,41 @@ view Probe(spot: Point) {
   </g>
 }
 
+fn is_planned(piece: Piece) -> Bool {
+  match piece {
+    :light => studio.set.light != studio.standing.light
+    :camera => false
+    :card(shade) => studio.set.card(shade) != studio.standing.card(shade)
+  }
+}
+
+// The real pieces that she has other plans for. The one that she holds becomes the outline, so that
+// it keeps the focus and her finger.
+view StillStanding() {
+  if is_planned(:light) {
+    <Standing piece={:light}><LightProp light={studio.standing.light}/></Standing>
+  }
+  for shade in Shade.all {
+    card = studio.standing.card(shade) else continue
+    if is_planned(:card(shade)) {
+      <Standing piece={:card(shade)}><CardProp card={card} shade={shade}/></Standing>
+    }
+  }
+}
+
+view Standing(piece: Piece, children: view()) {
+  at = studio.standing.position(piece) else return
+  name = wording.name_of(piece, studio.standing)
+
+  <g
+    class="fixed standing"
+    role="img"
+    aria-label="{name}, still standing at {wording.place_of(at)}"
+  >
+    children()
+  </g>
+}
+
 view Pieces() {
   <Movable piece={:light}><LightProp light={studio.set.light}/></Movable>
   <Movable piece={:camera}><CameraProp at={studio.set.camera}/></Movable>
@@ -95,14 +131,16 @@ view Pieces() {
 
 view Movable(piece: Piece, children: view()) {
   at = studio.set.position(piece) else return
+  note = if is_planned(piece) { " This is only planned." } else { "" }
 
   if studio.allows(:body(piece)) {
     <g
       class="movable"
+      class.planned={is_planned(piece)}
       tabindex="0"
       role="application"
       aria-label={wording.name_of(piece, studio.set)}
-      aria-description="{wording.place_of(at)}. The arrow keys move it."
+      aria-description="{wording.place_of(at)}.{note} The arrow keys move it."
       on.pointerdown={gestures.press(:body(piece))}
       on.keydown={gestures.nudge(piece, event)}
     >
