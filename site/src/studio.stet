@@ -7,6 +7,7 @@ import ./rules/placing
 import ./rules/scene { Card, Scene, Shade }
 import ./rules/survey { Survey, nearest_spot }
 import ./shoot/attempt
+import ./shoot/figures { Figures }
 
 const first_setup = Lesson.spot.setups()[0]
 
@@ -72,10 +73,14 @@ pub live verdict: Feedback? = match @current {
   :lamp => feedback.on_lamp(@as_guessed, @measured)
   :black_card => feedback.on_black_card(@measured, @bare)
   :white_card => feedback.on_white_card(@as_guessed, @measured, @bare, @as_in_example)
-  :free | :shoot => none
+  :free => none
+  :shoot => feedback.on_shoot(attempt.shoot.brief, attempt.now, attempt.shoot.moves)
 }
 
 pub live is_done = @verdict?.is_done else false
+
+// A brief is judged on the set whose light is on show.
+tested claim if @is_shooting { @is_done == attempt.shoot.brief.is_met_by(Figures(@measured.set())) }
 
 live as_arranged = OwnSet {
   setup_number: @setup_number,

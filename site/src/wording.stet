@@ -2,11 +2,17 @@
 import ./rules/geometry { Point }
 import ./rules/scene { Light, Piece, Scene }
 
-pub fn centimeters(millimeters: Int) -> Text {
-  "{(F64(millimeters) / 10.0).to_fixed(if millimeters % 10 == 0 { 0 } else { 1 })} cm"
+pub fn in_centimeters(millimeters: Int) -> Text {
+  (F64(millimeters) / 10.0).to_fixed(if millimeters % 10 == 0 { 0 } else { 1 })
 }
 
+pub fn centimeters(millimeters: Int) -> Text { "{in_centimeters(millimeters)} cm" }
+
 expect [0, 5, 120, 125].map(centimeters) == ["0 cm", "0.5 cm", "12 cm", "12.5 cm"]
+
+pub fn width(millimeters: Int, is_cut_short: Bool) -> Text {
+  if is_cut_short { "{centimeters(millimeters)} or more" } else { centimeters(millimeters) }
+}
 
 pub fn name_of(piece: Piece, set: Scene) -> Text {
   match piece {

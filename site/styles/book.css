@@ -55,4 +55,13 @@
 .guesses button { flex: auto; padding-inline: 0.4rem; }
 #feedback:empty { position: absolute; }
 
+#checklist { margin: 0; padding: 0; border-bottom: 1px solid #dccdb2; font-size: 0.85rem; line-height: 1.3; list-style: none; }
+#checklist li { display: grid; grid-template: "icon mark mark" "icon figure outcome" / 1.1rem minmax(0, 1fr) auto; align-items: baseline; gap: 0 0.4rem; margin: 0; padding: 0.35rem 0; border-top: 1px solid #dccdb2; --outcome: #a63a18; }
+#checklist .met { --outcome: #3d6820; }
+#checklist svg { grid-area: icon; align-self: center; width: 1.1rem; height: 1.1rem; color: var(--outcome); }
+#checklist .mark { grid-area: mark; }
+#checklist .mark b { font-weight: 600; }
+#checklist .figure b { font: 700 1.05rem var(--font-heading); font-variant-numeric: lining-nums; }
+#checklist .outcome { color: var(--outcome); font-size: 0.78rem; font-weight: 600; }
+
 .recipe footer { --gap: 0.1rem; margin-inline-start: -0.6rem; }

@@ -4,6 +4,7 @@ import widgets/tabs
 import widgets/tooltips
 import ../rules/scene { Shade }
 import ../shoot/attempt
+import ../shoot/checklist { Checklist }
 import ../studio
 import ./lesson { Answer, Lesson }
 import ./passage { Passage, task_of }
@@ -41,7 +42,7 @@ view PageNumber(lesson: Lesson) {
 
 view Task() {
   task record_progress {
-    run while studio.is_done
+    run while studio.is_done and not studio.is_shooting
 
     progress.record(studio.current)
   }
@@ -57,6 +58,9 @@ view Task() {
       }
     </h3>
     <p>{task_of(studio.current, attempt.shoot.brief)}</p>
+    if studio.is_shooting {
+      <Checklist brief={attempt.shoot.brief} now={attempt.now} earlier={attempt.was}/>
+    }
     if studio.current is :free | :shoot { <CardSwitches/> }
     if studio.is_guessing { <GuessButtons/> }
     <p id="feedback" role="status">{studio.verdict?.words else ""}</p>

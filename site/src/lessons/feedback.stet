@@ -3,6 +3,8 @@
 import ../rules/scene { sample_count }
 import ../rules/survey { Reading, Survey }
 import ../rules/vector { Vector }
+import ../shoot/brief { Brief }
+import ../shoot/figures { Figures }
 import ../wording { centimeters, light_in_shot }
 import ./lesson { Answer }
 
@@ -22,8 +24,7 @@ fn done(words: Str) -> Feedback { Feedback { is_done: true, words } }
 fn not_yet(words: Str) -> Feedback { Feedback { is_done: false, words } }
 
 fn soft_edge(survey: Survey) -> Text {
-  width = centimeters(survey.width_of(:soft_edge))
-  if survey.is_cut_short(:soft_edge) { "{width} or more" } else { width }
+  wording.width(survey.width_of(:soft_edge), survey.is_cut_short(:soft_edge))
 }
 
 pub fn on_spot(reading: Reading) -> Feedback {
@@ -140,4 +141,13 @@ pub fn on_white_card(guess: Survey, now: Survey, bare: Survey, example: Survey) 
 
   words.add(" Ours, at the dashed outline, gets {example.percent_in_shadow_of(bare)}%.")
   Feedback { is_done: filled >= wanted_fill_percent, words }
+}
+
+pub fn on_shoot(brief: Brief, now: Figures, moves: Int) -> Feedback {
+  claim result.is_done == brief.is_met_by(now)
+
+  made = moves.with_noun("move", "moves")
+  if brief.is_met_by(now) { return done("Done in {made}. Ours took {brief.our_moves}.") }
+  met = brief.marks().count(mark => mark.is_met_by(now))
+  not_yet("{made} so far, with {met} of {brief.marks().size} marks met.")
 }

@@ -3,6 +3,7 @@
 import ../rules/geometry { Coordinate }
 import ../rules/scene { Card, Scene, Shade }
 import ./brief { Brief }
+import ./figures { Figures }
 import ./shoot { Shoot }
 
 data Attempt { shoot: Shoot, put_away: Map<Shade, Card>, spot_x: Coordinate }
@@ -16,6 +17,13 @@ var kept = afresh(:noon_sun)
 pub live shoot = @kept.shoot
 pub live put_away = @kept.put_away
 pub live spot_x = @kept.spot_x
+
+// These have names of their own so that the figures aren't worked out again as she plans.
+live standing = @shoot.standing
+live earlier = @shoot.earlier
+
+pub live now = Figures(@standing)
+pub live was = @earlier.map(set => Figures(set))
 
 fn change(make_change: fn(edit Attempt)) { make_change(edit @kept) }
 

@@ -1,7 +1,7 @@
 // Steps that the shoot's page tests share.
 import test_tabs { BrowserTab, css, open_tab }
 import ../rules/scene { Shade }
-import ../steps { drag, turn_to }
+import ../steps { drag, shown, turn_to }
 import ./brief { Brief }
 
 pub fn open_brief(brief: Brief) -> BrowserTab {
@@ -23,4 +23,31 @@ pub fn plan_lamp(tab: BrowserTab, to: (Int, Int)) {
 pub fn plan_card(tab: BrowserTab, shade: Shade, to: (Int, Int)) {
   tab.click("Use the {shade.name} card")
   drag(tab, if shade == :white { (380, 120) } else { (-210, 120) }, to)
+}
+
+pub fn move_piece(tab: BrowserTab, from: (Int, Int), to: (Int, Int)) {
+  drag(tab, from, to)
+  tab.click("Move the stands")
+}
+
+// Each figure of the checklist, with a ✗ if its mark isn't met.
+pub fn checked(tab: BrowserTab) -> List<Text> {
+  outcomes = tab.texts(css("#checklist .outcome"))
+  expect outcomes.all(it => it == "Met" or it == "Not met")
+  expect outcomes.count(it => it == "Met") == tab.count(css("#checklist .met"))
+  figures = tab.texts(css("#checklist .figure"))
+  List.filled_by(figures.size, i => if outcomes[i] == "Met" { figures[i] } else { "✗ {figures[i]}" })
+}
+
+pub fn verdict(tab: BrowserTab) -> Text { shown(tab, ".task > h3, #feedback") }
+
+pub fn do_noon_sun(tab: BrowserTab) {
+  plan_lamp(tab, (-200, 350))
+  tab.click("Move the stands")
+}
+
+pub fn do_real_window(tab: BrowserTab) {
+  plan_card(tab, :black, (240, 160))
+  plan_card(tab, :white, (-300, 120))
+  tab.click("Move the stands")
 }
