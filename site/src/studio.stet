@@ -7,6 +7,7 @@ import ./rules/placing
 import ./rules/scene { Card, Scene, Shade }
 import ./rules/survey { Survey, nearest_spot }
 import ./shoot/attempt
+import ./shoot/bests
 import ./shoot/figures { Figures }
 
 const first_setup = Lesson.spot.setups()[0]
@@ -143,6 +144,7 @@ pub fn give_answer(answer: Answer) {
 
 pub fn move_stands() {
   attempt.move_stands()
+  if @is_done { bests.record(attempt.shoot.brief, attempt.shoot.moves) }
   @layout_count += 1
 }
 

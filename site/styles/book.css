@@ -55,6 +55,13 @@
 .guesses button { flex: auto; padding-inline: 0.4rem; }
 #feedback:empty { position: absolute; }
 
+.bests h3 { margin: 0 0 0.3rem; color: #6b5b4b; font: 700 0.72rem var(--font-sans); letter-spacing: 0.09em; text-transform: uppercase; }
+.bests dl { display: flex; justify-content: space-between; gap: 0.5rem; margin: 0; font-size: 0.78rem; }
+.bests div { display: block; flex: auto; padding-top: 0.2rem; border-top: 2px solid #dccdb2; }
+.bests [aria-current="true"] { border-color: var(--ink); }
+.bests dt { color: #6b5b4b; font-size: inherit; }
+.bests dd { margin: 0; font-weight: 600; }
+
 #checklist { margin: 0; padding: 0; border-bottom: 1px solid #dccdb2; font-size: 0.85rem; line-height: 1.3; list-style: none; }
 #checklist li { display: grid; grid-template: "icon mark mark" "icon figure outcome" / 1.1rem minmax(0, 1fr) auto; align-items: baseline; gap: 0 0.4rem; margin: 0; padding: 0.35rem 0; border-top: 1px solid #dccdb2; --outcome: #a63a18; }
 #checklist .met { --outcome: #3d6820; }

@@ -4,6 +4,7 @@ import widgets/tabs
 import widgets/tooltips
 import ../rules/scene { Shade }
 import ../shoot/attempt
+import ../shoot/bests { FewestMoves }
 import ../shoot/checklist { Checklist }
 import ../studio
 import ./lesson { Answer, Lesson }
@@ -25,6 +26,7 @@ pub view Book() {
     <tabs.Panel id="passages">
       <h2>{studio.current.title}</h2>
       <Passage lesson={studio.current}/>
+      if studio.is_shooting { <FewestMoves open={attempt.shoot.brief}/> }
       <Task/>
     </tabs.Panel>
     <Footer/>
