@@ -86,3 +86,15 @@ test "nothing leaves the room or enters the dish" (changes: List<Change>) {
     expect set.light.faces(Point(-120, 90)) and set.light.faces(Point(120, 90))
   }
 }
+
+// A saved shoot is refused unless this holds of it.
+test "a light that has been settled stays where it is" {
+  for size in [40, 121, 305, 499, 500] {
+    for x in -620..=620 by 31 {
+      for y in -20..=660 by 17 {
+        once = settled_light(Light { center: Point(x, y), size })
+        expect settled_light(once) == once
+      }
+    }
+  }
+}

@@ -1,4 +1,5 @@
 // One attempt at a brief. She changes only the plan, and the set follows when she moves the stands.
+import json { Json }
 import ../rules/dragging { Grip }
 import ../rules/scene { Scene }
 import ./brief { Brief }
@@ -14,6 +15,8 @@ pub type Shoot {
 }
   // What's locked is where the brief put it, even in her plan.
   claim keeps_locks(@brief, @standing) and keeps_locks(@brief, @plan)
+
+pub Shoot is Json
 
 fn keeps_locks(brief: Brief, set: Scene) -> Bool {
   set.camera == brief.opening().camera
