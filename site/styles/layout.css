@@ -28,7 +28,7 @@ body { background: var(--night); }
   grid-area: set;
   justify-self: center;
   width: 100%;
-  max-width: max(44rem, (100dvh - 9rem) * 1.26);
+  max-width: max(44rem, (100dvh - 9rem) * 1.21);
   padding: 1.25rem;
 }
 

@@ -2,7 +2,8 @@
 .strip svg { display: block; width: 100%; background: #201b16; cursor: ew-resize; touch-action: pan-y; user-select: none; }
 .strip text { fill: var(--chalk); font-size: 22px; text-anchor: middle; }
 .strip .note { fill: var(--dim); font-size: 17px; }
-.strip .level-name { text-anchor: start; }
+.strip .level-name { fill: var(--chalk); text-anchor: start; paint-order: stroke; stroke: #201b16; stroke-width: 0.4em; stroke-linejoin: round; }
+.strip .at-right { text-anchor: end; }
 .strip .level { stroke: #51463a; stroke-width: 1.5; stroke-dasharray: 3 7; }
 .zone-shadow { fill: var(--fill); opacity: 0.1; }
 .zone-soup { fill: #d9542a; opacity: 0.13; }
@@ -21,7 +22,7 @@
 .key-soft-edge::before { background: var(--soft-edge); }
 .key-fill::before { background: var(--fill); }
 
-.nothing-to-measure { display: grid; place-items: center; aspect-ratio: 1240 / 282; background: #201b16; color: var(--dim); }
+.nothing-to-measure { display: grid; place-items: center; aspect-ratio: 1240 / 326; background: #201b16; color: var(--dim); }
 
 .controls { display: grid; grid-template-columns: repeat(auto-fit, minmax(min(13rem, 45%), 1fr)); gap: 0.5rem 1.75rem; margin-top: 1rem; }
 .slider { display: flex; flex-wrap: wrap; justify-content: space-between; align-content: end; gap: 0 0.5rem; color: var(--dim); font-size: 0.82rem; font-weight: 400; }

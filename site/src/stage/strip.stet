@@ -9,7 +9,9 @@ import ../studio
 import ./frame
 
 const graph_height = 180.0
-const top = -220
+
+// Over the graph there's a row for the spot's percentage, and then one for the zones' names.
+const top = -264
 const band_height = 56
 
 pub view Strip(readings: [Reading], probed: Reading, to_fill: [Point]) {
@@ -41,10 +43,10 @@ pub view Strip(readings: [Reading], probed: Reading, to_fill: [Point]) {
       for level in [50, 100] {
         y = -@scale * F64(level) / 100.0
         <line class="level" x1="-600" x2="600" y1={y} y2={y}/>
-        <text class="note level-name" x="-600" y={y - 6.0}>"{level}%"</text>
       }
       <polygon class="area-fill" points={area(readings, @scale, it => it.brightness.total())}/>
       <polygon class="area-direct" points={area(readings, @scale, it => it.brightness.direct)}/>
+      <LevelNames scale={@scale} spot={probed.spot}/>
       <Band readings={readings}/>
       <Cursor reading={probed} scale={@scale}/>
     </svg>
@@ -59,7 +61,25 @@ pub view Strip(readings: [Reading], probed: Reading, to_fill: [Point]) {
 
 view Zone(name: Literal, left: Int, right: Int) {
   <rect class="zone-{name}" x={left} y={top} width={right - left} height={-top}/>
-  <text class="note" x={(left + right) / 2} y={top + 28}>{name}</text>
+  <text class="note" x={(left + right) / 2} y={top + 29}>{name}</text>
+}
+
+// These keep clear of the spot's own percentage by going to the other end. Where the graph has
+// shrunk too far to stack them, they're side by side.
+view LevelNames(scale: F64, spot: Point) {
+  end = if spot.x < -360 { 1 } else { -1 }
+
+  for level in [50, 100] {
+    indent = if level == 50 and scale < 76.0 { 95 } else { 0 }
+    <text
+      class="note level-name"
+      class.at-right={end == 1}
+      x={end * (600 - indent)}
+      y={-scale * F64(level) / 100.0 - 6.0}
+    >
+      "{level}%"
+    </text>
+  }
 }
 
 view Band(readings: [Reading]) {
