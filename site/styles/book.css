@@ -55,10 +55,9 @@
 .guesses button { flex: auto; padding-inline: 0.4rem; }
 #feedback:empty { position: absolute; }
 
-.bests h3 { margin: 0 0 0.3rem; color: #6b5b4b; font: 700 0.72rem var(--font-sans); letter-spacing: 0.09em; text-transform: uppercase; }
+.bests h3 { margin: 0.3rem 0; color: #6b5b4b; font: 700 0.72rem var(--font-sans); letter-spacing: 0.09em; text-transform: uppercase; }
 .bests dl { display: flex; justify-content: space-between; gap: 0.5rem; margin: 0; font-size: 0.78rem; }
-.bests div { display: block; flex: auto; padding-top: 0.2rem; border-top: 2px solid #dccdb2; }
-.bests [aria-current="true"] { border-color: var(--ink); }
+.bests div { display: block; }
 .bests dt { color: #6b5b4b; font-size: inherit; }
 .bests dd { margin: 0; font-weight: 600; }
 
@@ -69,6 +68,7 @@
 #checklist .mark { grid-area: mark; }
 #checklist .mark b { font-weight: 600; }
 #checklist .figure b { font: 700 1.05rem var(--font-heading); font-variant-numeric: lining-nums; }
+#checklist .was { white-space: nowrap; }
 #checklist .outcome { color: var(--outcome); font-size: 0.78rem; font-weight: 600; }
 
 .recipe footer { --gap: 0.1rem; margin-inline-start: -0.6rem; }

@@ -26,7 +26,7 @@ pub view Book() {
     <tabs.Panel id="passages">
       <h2>{studio.current.title}</h2>
       <Passage lesson={studio.current}/>
-      if studio.is_shooting { <FewestMoves open={attempt.shoot.brief}/> }
+      if studio.is_shooting { <FewestMoves/> }
       <Task/>
     </tabs.Panel>
     <Footer/>

@@ -24,12 +24,12 @@ fn best_for(brief: Brief) -> Size? { @kept.value.moves.get(brief.name) }
 
 pub fn record(brief: Brief, moves: Size) { @kept.change(it => it.record(brief.name, moves)) }
 
-pub view FewestMoves(open: Brief) {
+pub view FewestMoves() {
   <section class="bests">
     <h3>"Your fewest moves"</h3>
     <dl>
       for brief in Brief.all {
-        <div aria-current={brief == open}>
+        <div>
           <dt>{brief.title}</dt>
           <dd>
             if best_for(brief) is some(moves) {

@@ -15,7 +15,7 @@ pub view Checklist(brief: Brief, now: Figures, earlier: Figures?) {
         <Icon name={if is_met { icons.check } else { icons.x }}/>
         <span class="mark"><b>{name_of(mark)}</b> ", {wanted_by(mark)}"</span>
         <span class="figure">
-          <b>{figure}</b> if was != figure { " (was {was})" }
+          <b>{figure}</b> if was != figure { " " <span class="was">"(was {was})"</span> }
         </span>
         <span class="outcome">
           if is_met { "Met" } else { "Not met" }
