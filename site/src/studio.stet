@@ -81,7 +81,9 @@ pub live verdict: Feedback? = match @current {
 pub live is_done = @verdict?.is_done else false
 
 // A brief is judged on the set whose light is on show.
-tested claim if @is_shooting { @is_done == attempt.shoot.brief.is_met_by(Figures(@measured.set())) }
+tested claim if @is_shooting {
+  @is_done == attempt.shoot.brief.is_met_by(Figures(@measured.set()))
+}
 
 live as_arranged = OwnSet {
   setup_number: @setup_number,

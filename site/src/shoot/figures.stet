@@ -23,11 +23,7 @@ pub fn Figures.new(set: Scene) -> Figures {
   claim (result.shadow is none) == cardless.table_with(:shadow).is_empty()
 
   // A shot is clear just when the camera sees all of the soup that the bowl leaves in view.
-  claim (result.hidden == 0) == every trace in Survey(set).reflections {
-    if trace.view.has_direction() and is_clear(cardless.set(), trace.view, one_step) {
-      camera_sees(set, trace.spot)
-    }
-  }
+  claim (result.hidden == 0) == is_shot_clear(Survey(set), cardless.set())
 
   now = Survey(set)
   bare = Survey(Scene { light: set.light, camera: set.camera })
@@ -41,8 +37,22 @@ pub fn Figures.new(set: Scene) -> Figures {
   }
 }
 
+spec fn is_shot_clear(now: Survey, cardless: Scene) -> Bool {
+  every trace in now.reflections {
+    if trace.view.has_direction() and is_clear(cardless, trace.view, one_step) {
+      camera_sees(now.set(), trace.spot)
+    }
+  }
+}
+
 // Soup that's behind the rim doesn't count, even if a card or the light is in front of the rim.
 fn hidden_width(now: Survey, bare: Survey) -> Int {
+  claim (result == 0) == is_shot_clear(now, bare.set())
+
+  prove every trace in now.reflections {
+    trace.is_in_view() == (trace.view.has_direction() and camera_sees(now.set(), trace.spot))
+  }
+
   spot_width * now.reflections.count(trace => {
     not trace.is_in_view() and bare.meter.tracer.first_hit(trace.view, one_step) is none
   })

@@ -36,7 +36,11 @@ pub fn checked(tab: BrowserTab) -> List<Text> {
   expect outcomes.all(it => it == "Met" or it == "Not met")
   expect outcomes.count(it => it == "Met") == tab.count(css("#checklist .met"))
   figures = tab.texts(css("#checklist .figure"))
-  List.filled_by(figures.size, i => if outcomes[i] == "Met" { figures[i] } else { "✗ {figures[i]}" })
+  List.filled_by(figures.size, i => if outcomes[i] == "Met" {
+    figures[i]
+  } else {
+    "✗ {figures[i]}"
+  })
 }
 
 pub fn verdict(tab: BrowserTab) -> Text { shown(tab, ".task > h3, #feedback") }
