@@ -21,7 +21,7 @@ pub spec fn passes_nothing(set: Scene, ray: Ray, end: Reach) -> Bool {
   (every edge in bowl.edges { stops_by(ray, end, edge) }) and passes_no_card(set, ray, end)
 }
 
-spec fn passes_no_card(set: Scene, ray: Ray, end: Reach) -> Bool {
+pub spec fn passes_no_card(set: Scene, ray: Ray, end: Reach) -> Bool {
   (if set.black_card is some(card) { stops_by(ray, end, card.face()) })
     and (if set.white_card is some(card) { stops_by(ray, end, card.face()) })
 }
