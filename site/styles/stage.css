@@ -1,4 +1,4 @@
-.ray-switches { display: flex; gap: 1.25rem; margin-bottom: 0.5rem; }
+.ray-switches { display: flex; flex-wrap: wrap; gap: 0.4rem 1.25rem; margin-bottom: 0.5rem; }
 .ray-switches > span { margin-left: auto; }
 .ray-switches > * { color: var(--dim); font-size: 0.82rem; }
 
@@ -51,6 +51,8 @@
 .rays polyline { fill: none; stroke-linejoin: round; }
 .beam { stroke: var(--direct); stroke-width: 1.6; opacity: 0.9; }
 .beam.stopped { stroke: var(--stopped); stroke-dasharray: 6 5; }
+.edge-ray { stroke: var(--direct); stroke-width: 4.5; }
+.landing { fill: var(--direct); }
 .fill-ray { stroke: var(--fill); stroke-width: 1.6; opacity: 0.85; }
 .sightline { stroke: var(--sightline); stroke-width: 1; opacity: 0.4; }
 .sightline.glaring { stroke: var(--glare); stroke-width: 1.5; opacity: 0.9; }
@@ -65,6 +67,8 @@
   .stage text { font-size: 34px; }
   .stage .scale { font-size: 28px; }
   .beam, .fill-ray { stroke-width: 2.4; }
+  .edge-ray { stroke-width: 7; }
+  .landing { r: 9px; }
   .planned :is(.housing, .board) { stroke-width: 4; }
   .knob { r: 15px; stroke-width: 5; }
 }

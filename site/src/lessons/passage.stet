@@ -25,7 +25,9 @@ pub view Passage(lesson: Lesson) {
       </p>
       <p>
         "A big light sinks behind the rim slowly, as the sun does behind a hill. The stretch of table that sees only part of it is the shadow's "
-        <em class="soft">"soft edge"</em> ", which is marked in orange."
+        <em class="soft">"soft edge"</em> ", which is marked in orange. The two bold "
+        <em class="direct">"edge rays"</em>
+        " run from the ends of the light, over the rim, and land where the soft edge starts and stops."
       </p>
     }
     :distance => {

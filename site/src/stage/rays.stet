@@ -1,9 +1,11 @@
 // The rays that are drawn over the set. Each one ends where the rules say that it stops.
+import ../rules/edge_ray
 import ../rules/glare { Reflection }
 import ../rules/geometry { Point }
 import ../rules/meter { Meter, Surface }
 import ../rules/survey { Survey, spot_width }
 import ../rules/sight { Sight }
+import ../rules/tracer { Tracer }
 import ../rules/vector { Vector }
 import ./frame
 
@@ -22,6 +24,17 @@ pub view Beams(sight: Sight) {
         cy={beam.sample.y}
         r="3.5"
       />
+    }
+  </g>
+}
+
+pub view EdgeRays(tracer: Tracer) {
+  <g class="rays">
+    for i, edge in edge_ray.from_light(tracer) key i {
+      <polyline class="edge-ray" points={frame.through([Vector.to(edge.ray.origin), edge.end()])}/>
+      if edge.lands {
+        <circle class="landing" cx={edge.end().x.to_fixed(1)} cy="0" r="6"/>
+      }
     }
   </g>
 }

@@ -9,15 +9,17 @@ import ./frame
 import ./gestures
 import ./glow { Glow }
 import ./props { Bowl, CameraProp, CardProp, LightProp, Table }
-import ./rays { Beams, FillRays, GlareMarks, ShadowMarks, Sightlines }
+import ./rays { Beams, EdgeRays, FillRays, GlareMarks, ShadowMarks, Sightlines }
 
 pub view Stage() {
   var shows_beams = not studio.current.is_about_glare
   var shows_sightlines = studio.current.is_about_glare
+  var shows_edge_rays = studio.current is :size | :distance
 
   <div class="ray-switches">
     <label><input type="checkbox" checked={edit @shows_beams}/>"Rays to the spot"</label>
     <label><input type="checkbox" checked={edit @shows_sightlines}/>"Traces from the camera"</label>
+    <label><input type="checkbox" checked={edit @shows_edge_rays}/>"Edge rays"</label>
     <span class="wide-only">"Drag anything with a dotted border."</span>
   </div>
   <div
@@ -47,6 +49,7 @@ pub view Stage() {
           <ShadowMarks survey={studio.measured}/>
           <Probe spot={studio.reading.spot}/>
           <Rays shows_beams={@shows_beams} shows_sightlines={@shows_sightlines}/>
+          if @shows_edge_rays { <EdgeRays tracer={studio.measured.meter.tracer}/> }
         }
         <Handles/>
       </g>
