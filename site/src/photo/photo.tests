@@ -4,6 +4,7 @@ import ../rules/placing
 import ../rules/scene { Card, Light, Scene }
 import ../rules/sight { Beam, Sight }
 import ../rules/tracer { Tracer }
+import ../shoot/planning { checked, do_real_window, move_piece, open_brief }
 import ../steps { drag, open_with, shown, turn_to }
 
 with test_tabs
@@ -46,6 +47,40 @@ test "a card in front of the lens covers the part of the soup that it hides" {
   tab.type("White card's tilt", "90")
   expect color_at(tab, 105.0).b == 207 and color_at(tab, -105.0).b < 70
   expect color_at(tab, 119.0).b == 207
+}
+
+// The camera of "The real window" is at (-460, 360), and the rim hides the soup left of x = -96.
+fn is_banded(tab: BrowserTab, x: F64, band: (Int, Int, Int)) -> Bool {
+  color = color_at(tab, -30.2 - 0.506 * x)
+  (Int(color.r), Int(color.g), Int(color.b)) == band
+}
+
+const white_band = (217, 214, 207)
+const black_band = (12, 12, 12)
+
+test "case 7: a card's band covers just the soup that the checklist says is hidden" {
+  set_time_limit(120s)
+  tab = open_brief(:real_window)
+  do_real_window(tab)
+  expect shown(tab, ".task > h3") == "Done" and checked(tab)[3] == "0 cm"
+  for x in [-110.0, -85.0, 0.0] { expect not is_banded(tab, x, white_band) }
+
+  // Now the camera's line over the card's top lands at 12.
+  move_piece(tab, (-300, 120), (-250, 120))
+  expect checked(tab)[3] == "✗ 11 cm (was 0 cm)"
+  for x in [-85.0, 0.0] { expect is_banded(tab, x, white_band) }
+  for x in [-110.0, 25.0] { expect not is_banded(tab, x, white_band) }
+}
+
+test "outside the shoot too, and for the black card, a band leaves out what's behind the rim" {
+  set_time_limit(120s)
+  tab = open_with(Scene {
+    light: Light { center: Point(300, 400), size: 440 },
+    camera: Point(-460, 360),
+    black_card: Card { center: Point(-250, 120), length: 240 },
+  })
+
+  expect is_banded(tab, -85.0, black_band) and not is_banded(tab, -110.0, black_band)
 }
 
 test "the picture is dark until the lamp is switched on" {

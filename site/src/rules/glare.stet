@@ -1,7 +1,7 @@
 // Traces backward from the camera, off the soup, to find out what each spot of it mirrors.
 import ./bowl
 import ./geometry { Point, Ray, Reach, meet_after, misses, one_step, stops_by }
-import ./scene { Scene }
+import ./scene { Scene, Shade }
 import ./tracer { Hit, Obstacle, Tracer, is_clear, passes_nothing }
 import ./vector { Vector }
 
@@ -29,6 +29,16 @@ pub fn Reflection.is_in_view(self) -> Bool { @outcome is not :hidden(_) }
 // Whether this is the first thing that the camera meets on its way to the spot.
 pub fn Reflection.is_hidden_by(self, obstacle: Obstacle) -> Bool {
   @outcome is :hidden(hit) and hit.obstacle == obstacle
+}
+
+// Whether the camera sees this card in place of soup that the bowl leaves in view.
+pub fn Reflection.is_covered_by(self, shade: Shade) -> Bool {
+  claim result
+    == (@is_hidden_by(:card(shade))
+      and @view.has_direction()
+      and every edge in bowl.edges { misses(@view, one_step, edge) })
+
+  @is_hidden_by(:card(shade)) and bowl.edges.all(edge => @view.reach_within(one_step, edge) is none)
 }
 
 // By the law of reflection, a ray leaves a level mirror as if it had come straight from the

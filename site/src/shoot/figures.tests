@@ -45,3 +45,14 @@ test "the light hides soup too, and what two pieces hide is counted once" {
   expect Figures(set).hidden == 215
   expect Figures(Scene { ..set, white_card: upright(-250, 120) }).hidden == 215
 }
+
+test "a card covers just the spots that are counted as hidden" {
+  shade = each(Shade.white, Shade.black)
+  for (x, count) in [(-300, 0), (-250, 22)] {
+    var set = low_camera
+    set.set_card(shade, upright(x, 120))
+    covered = Survey(set).reflections.filter(it => it.is_covered_by(shade))
+    expect covered.map(it => it.spot.x) == List.filled_by(count, i => -95 + 5 * i)
+    expect Figures(set).hidden == 5 * count
+  }
+}
