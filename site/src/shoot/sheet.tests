@@ -30,3 +30,10 @@ test "a line rounds nothing off" {
   expect Line.card(:black, Card { center: Point(-213, 301), tilt: -37, length: 239 }).words()
     == "Black card: 21.3 cm left, 30.1 cm up, 23.9 cm long, tilt -37°"
 }
+
+test "tilts of 90° and -90° differ, though the card lies level in both" {
+  standing = Scene { ..Brief.noon_sun.opening(), white_card: Card { ..card, tilt: 90 } }
+  plan = Scene { ..standing, white_card: Card { ..card, tilt: -90 } }
+  expect between(standing, plan).map(line => line.words())
+    == ["White card: 40 cm left, 12 cm up, 24 cm long, tilt -90°"]
+}
