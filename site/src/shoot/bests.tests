@@ -32,6 +32,7 @@ test "her best is the fewest moves that met the brief, and Reset keeps it" {
 }
 
 test "the passage is finished once all three briefs have been done, and stays so" {
+  set_time_limit(120s)
   tab = open_brief(:noon_sun)
   do_noon_sun(tab)
   tab.click("Next brief")

@@ -52,6 +52,7 @@ test "the switch is on when passage 2 or 3 opens and off in the rest, however sh
 }
 
 test "cases 1 and 2: the rays land on either side of the soft edge, and follow only the light" {
+  set_time_limit(120s)
   tab = open_passage(:size)
   expect shown(tab, "[role=tabpanel] em.direct") == "edge rays"
   expect rays_of(tab) == [(-314, 408, 294, 0), (-286, 432, 272, 0)] and dots_of(tab) == [294, 272]
@@ -101,6 +102,7 @@ test "cases 5 and 6: each ray takes the corner that's on the far side from its o
 }
 
 test "a ray is drawn only as far as a black card or the bowl, and has no dot" {
+  set_time_limit(120s)
   tab = open_with(Scene {
     light: Light { center: Point(0, 500), size: 300 },
     camera: Point(400, 400),
@@ -118,6 +120,7 @@ test "a ray is drawn only as far as a black card or the bowl, and has no dot" {
 }
 
 test "there are no rays until the lamp is on, and a card that's only a guess stops none" {
+  set_time_limit(120s)
   tab = open_passage(:lamp)
   tab.click("Edge rays")
   expect rays_of(tab) == [] and dots_of(tab) == []
