@@ -1,5 +1,5 @@
 // Steps that the page tests share. Positions are the room's millimeters, with y pointing up.
-import test_tabs { BrowserTab, css, open_tab }
+import test_tabs { BrowserTab, css, open_blank_tab, open_tab }
 import ./lessons/lesson { Lesson }
 import ./rules/geometry { Point }
 import ./rules/scene { Scene, Shade }
@@ -24,6 +24,25 @@ pub fn shown(tab: BrowserTab, selector: Str) -> Text { tab.texts(css(selector)).
 
 pub fn turn_to(tab: BrowserTab, passage: Lesson) {
   tab.click(css("[data-tip=\"{passage.title}\"]"))
+}
+
+pub fn open_phone(passage: Lesson, width: Int = 390, height: Int = 844) -> BrowserTab {
+  tab = open_blank_tab()
+  tab.add_touch_screen()
+  tab.resize(width, height)
+  tab.visit("/")
+  turn_to(tab, passage)
+  tab
+}
+
+pub fn touch(tab: BrowserTab, at: (Int, Int)) { tab.finger_down(css("#stage"), F64(at.0), -F64(at.1)) }
+
+pub fn slide(tab: BrowserTab, to: (Int, Int)) { tab.finger_move(css("#stage"), F64(to.0), -F64(to.1)) }
+
+// Scrolls until an element's top is this many pixels down the window, or as near as the page goes.
+pub fn scroll_to(tab: BrowserTab, selector: Str, top: F64 = 0.0) {
+  tab.hover(css(selector))
+  tab.scroll_by(css(selector), 0.0, tab.bounding_box(css(selector)).y - top)
 }
 
 // Moves a piece by the keyboard, 50 mm at a time.
