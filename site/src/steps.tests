@@ -35,9 +35,13 @@ pub fn open_phone(passage: Lesson, width: Int = 390, height: Int = 844) -> Brows
   tab
 }
 
-pub fn touch(tab: BrowserTab, at: (Int, Int)) { tab.finger_down(css("#stage"), F64(at.0), -F64(at.1)) }
+pub fn touch(tab: BrowserTab, at: (Int, Int)) {
+  tab.finger_down(css("#stage"), F64(at.0), -F64(at.1))
+}
 
-pub fn slide(tab: BrowserTab, to: (Int, Int)) { tab.finger_move(css("#stage"), F64(to.0), -F64(to.1)) }
+pub fn slide(tab: BrowserTab, to: (Int, Int)) {
+  tab.finger_move(css("#stage"), F64(to.0), -F64(to.1))
+}
 
 // Scrolls until an element's top is this many pixels down the window, or as near as the page goes.
 pub fn scroll_to(tab: BrowserTab, selector: Str, top: F64 = 0.0) {
