@@ -10,13 +10,24 @@ import ./stage/strip { Strip }
 import ./studio
 
 view Page() {
+  // The page stays long enough to fill the window as it was at her last press. If it got any
+  // shorter, as it can when the figures change, the browser would scroll it under her finger.
+  var least_height = 0.0
+
   live to_fill: List<Point> = if studio.current == :white_card {
     studio.bare.table_with(:shadow)
   } else {
     []
   }
 
-  <main class="spread" on.keydown.escape={gestures.cancel()}>
+  <main
+    class="spread"
+    style.min-height="max(100dvh, {@least_height}px)"
+    on.pointerdown={
+      @least_height = min(event.y - event.client_y + F64(Window.size().1), event.height)
+    }
+    on.keydown.escape={gestures.cancel()}
+  >
     <Book/>
     <div class="set dark">
       <Stage key={studio.current}/>

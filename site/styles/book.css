@@ -51,9 +51,11 @@
 .task > p:first-of-type { font-weight: 600; }
 .task.done { border-color: #9dbb83; background: #eef5e1; }
 .task.done h3 { color: #3d6820; }
+.reply { display: grid; align-items: start; }
+.reply > * { grid-area: 1 / 1; }
+.reply:not(:has([data-room-for])) { position: absolute; }
 .guesses { display: flex; gap: 0.35rem; }
 .guesses button { flex: auto; padding-inline: 0.4rem; }
-#feedback:empty { position: absolute; }
 
 .bests h3 { margin: 0.3rem 0; color: #6b5b4b; font: 700 0.72rem var(--font-sans); letter-spacing: 0.09em; text-transform: uppercase; }
 .bests dl { display: flex; justify-content: space-between; gap: 0.5rem; margin: 0; font-size: 0.78rem; }

@@ -4,7 +4,6 @@ body { background: var(--night); }
 .spread {
   display: grid;
   grid-template: "recipe set instruments" 1fr / clamp(21rem, 25vw, 28rem) minmax(0, 1fr) clamp(16rem, 20vw, 24rem);
-  min-height: 100dvh;
 }
 
 .recipe {
@@ -33,6 +32,14 @@ body { background: var(--night); }
 }
 
 .instruments { grid-area: instruments; gap: 1.25rem; padding: 1.25rem 1.25rem 1.25rem 0; }
+
+/* Words that change as she drags lie over an unseen copy of their longest form, so nothing shifts. */
+[data-room-for] { visibility: hidden; }
+[data-room-for]::before { content: attr(data-room-for); }
+.reply, .sheet { font-variant-numeric: tabular-nums; }
+
+/* Or the browser would scroll to follow a label or a line that she's moving. */
+.stage, .strip svg, #sheet { overflow-anchor: none; }
 
 @media (max-width: 74rem) {
   .spread { grid-template: "recipe set" auto "recipe instruments" 1fr / 21rem minmax(0, 1fr); }

@@ -25,9 +25,11 @@
 .nothing-to-measure { display: grid; place-items: center; aspect-ratio: 1240 / 326; background: #201b16; color: var(--dim); }
 
 .controls { display: grid; grid-template-columns: repeat(auto-fit, minmax(min(13rem, 45%), 1fr)); gap: 0.5rem 1.75rem; margin-top: 1rem; }
-.slider { display: flex; flex-wrap: wrap; justify-content: space-between; align-content: end; gap: 0 0.5rem; color: var(--dim); font-size: 0.82rem; font-weight: 400; }
-.slider b { color: var(--chalk); font-variant-numeric: tabular-nums; }
-.slider input { width: 100%; }
+/* The figure's column has a fixed width, so that a longer figure can't wrap the label. */
+.slider { display: grid; grid-template-columns: minmax(0, 1fr) 6ch; align-items: end; align-content: end; gap: 0 0.5rem; color: var(--dim); font-size: 0.82rem; font-weight: 400; }
+.slider span { grid-area: 1 / 1; }
+.slider b { grid-area: 1 / 2; justify-self: end; white-space: nowrap; color: var(--chalk); font-variant-numeric: tabular-nums; }
+.slider input { grid-column: 1 / -1; width: 100%; }
 
 .photo { align-self: start; margin: 0; padding: 0.5rem; border-radius: 3px; background: var(--paper); }
 #photo { display: block; width: 100%; background: var(--night); }
@@ -38,8 +40,9 @@
 .panel h2 { color: var(--dim); font: 600 0.7rem var(--font-sans); letter-spacing: 0.09em; text-transform: uppercase; }
 
 .sheet { grid-template: "title buttons" auto "lines buttons" 1fr / minmax(0, 1fr) auto; gap: 0.3rem 1rem; margin: 0.75rem 0 0; padding: 0.7rem 0.9rem; border: 1px solid var(--rule); border-radius: 0.6rem; font-size: 0.9rem; }
-.sheet :is(p, ul) { grid-area: lines; min-height: 3lh; margin: 0; padding: 0; line-height: 1.35; list-style: none; }
+.sheet :is(p, ul, .room) { grid-area: lines; min-height: 3lh; margin: 0; padding: 0; line-height: 1.35; list-style: none; }
 .sheet li { margin: 0; }
+.sheet .room { visibility: hidden; }
 .sheet p { color: var(--dim); }
 .sheet-buttons { grid-area: buttons; display: grid; align-content: center; gap: 0.4rem; }
 
@@ -61,8 +64,8 @@
   .strip text { font-size: 36px; }
   .strip .note { font-size: 30px; }
   .sheet { grid-template: "title" "lines" "buttons" / minmax(0, 1fr); }
-  .sheet :is(p, ul) { min-height: 0; }
-  .sheet li + li { margin-top: 0.3rem; }
+  .sheet :is(p, ul, .room) { min-height: 0; }
+  .sheet :is(ul, .room) > * + * { margin-top: 0.3rem; }
   .sheet-buttons { grid-template-columns: 1fr 1fr; margin-top: 0.3rem; }
   .figures small { display: inline; vertical-align: baseline; }
 }

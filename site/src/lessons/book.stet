@@ -7,6 +7,7 @@ import ../shoot/attempt
 import ../shoot/bests { FewestMoves }
 import ../shoot/checklist { Checklist }
 import ../studio
+import ./feedback
 import ./lesson { Answer, Lesson }
 import ./passage { Passage, task_of }
 import ./progress
@@ -64,8 +65,11 @@ view Task() {
       <Checklist brief={attempt.shoot.brief} now={attempt.now} earlier={attempt.was}/>
     }
     if studio.current is :free | :shoot { <CardSwitches/> }
-    if studio.is_guessing { <GuessButtons/> }
-    <p id="feedback" role="status">{studio.verdict?.words else ""}</p>
+    <div class="reply">
+      if studio.is_guessing { <GuessButtons/> }
+      <div id="feedback" role="status">{studio.verdict?.words else ""}</div>
+      for words in feedback.wordiest(studio.current) { <div data-room-for={words}></div> }
+    </div>
   </section>
 }
 

@@ -284,3 +284,21 @@ test "the white card may not hide one spot of soup, or take one percent of its l
   // A card that makes no difference to the soup isn't blamed.
   expect on_white_card(bare, bare, bare, bare).words.ends_with("gets 0%.")
 }
+
+test "no passage says more than its task keeps room for" (first: Scene, second: Scene) {
+  (guess, now) = (Survey(placing.settled(first)), Survey(placing.settled(second)))
+  setup = Lesson.distance.setups()[0]
+  (near, far) = (Survey(setup.set), Survey(setup.example else panic("it has an outline")))
+  for (passage, said) in [
+    (Lesson.spot, on_spot(now.readings[survey.nearest_spot(first.camera.x)])),
+    (Lesson.size, on_size(now)),
+    (Lesson.distance, on_distance(:same, now, near, far)),
+    (Lesson.shine, on_shine(now)),
+    (Lesson.lamp, on_lamp(guess, now)),
+    (Lesson.black_card, on_black_card(now, guess)),
+    (Lesson.white_card, on_white_card(guess, now, now, guess)),
+    (Lesson.shoot, on_shoot(:soft_and_matte, Figures(now.set()), 100)),
+  ] {
+    expect wordiest(passage).any(words => words.size >= said.words.size)
+  }
+}
