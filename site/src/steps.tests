@@ -3,6 +3,7 @@ import test_tabs { BrowserTab, css, open_blank_tab, open_tab }
 import ./lessons/lesson { Lesson }
 import ./rules/geometry { Point }
 import ./rules/scene { Scene, Shade }
+import ./stage/frame
 import ./wording
 
 pub fn point(tab: BrowserTab, at: (Int, Int)) { tab.point_at(css("#stage"), F64(at.0), -F64(at.1)) }
@@ -41,6 +42,22 @@ pub fn touch(tab: BrowserTab, at: (Int, Int)) {
 
 pub fn slide(tab: BrowserTab, to: (Int, Int)) {
   tab.finger_move(css("#stage"), F64(to.0), -F64(to.1))
+}
+
+// Swipes this many pixels down from a point of an element, as `finger_down` counts it, and returns
+// how far down the page that scrolled.
+pub fn swipe(tab: BrowserTab, target: Str, x: F64, y: F64, down: F64) -> F64 {
+  box = tab.bounding_box(target)
+  is_drawing = tab.attribute(target, "viewBox") is not none
+  tab.finger_down(target, x, y)
+  tab.finger_move(target, x, y + if is_drawing { down * frame.width / box.width } else { down })
+  tab.finger_up()
+  box.y - tab.bounding_box(target).y
+}
+
+pub fn tap_at(tab: BrowserTab, target: Str, x: F64, y: F64) {
+  tab.finger_down(target, x, y)
+  tab.finger_up()
 }
 
 // Scrolls until an element's top is this many pixels down the window, or as near as the page goes.
