@@ -1,6 +1,7 @@
 // A swipe that scrolls should only scroll.
-import test_tabs { css }
-import ./steps { open_phone, scroll_to, shown, swipe, tap_at, turn_to }
+import test_tabs { BrowserTab, css }
+import ./lessons/lesson { Lesson }
+import ./steps { open_phone, pixel_in, scroll_to, shown, swipe, tap_at, turn_to }
 
 with test_tabs
 
@@ -48,4 +49,74 @@ test "case 4: a swipe from the strip neither does passage 1's task nor undoes it
   expect shown(tab, ".task h3, #feedback").starts_with("Done | This spot sees 12 of 24.")
   expect swipe(tab, strip, -315.0, -100.0, 120.0) < -50.0
   expect shown(tab, ".task h3") == "Done" and tab.count(css(".finished")) == 1
+}
+
+// All that the page shows, and all that it has saved.
+fn everything(tab: BrowserTab) -> List<Text> {
+  [tab.screen()] + tab.stored_keys(:local).map(key => "{key}: {tab.stored(:local, key) else ""}")
+}
+
+// A thumb seldom goes straight. These are its corners, in pixels right and down from its start.
+const swipes: List<List<(F64, F64)>> = [
+  [(0.0, 80.0)],
+  [(-50.0, -70.0)],
+  [(-10.0, 0.0), (-10.0, 80.0)],
+  [(0.0, -60.0), (-120.0, -20.0)],
+]
+
+// Checks at each corner too, since a task that was done for a moment would be ticked for good.
+fn expect_only_scrolls(tab: BrowserTab, selector: Str, x: F64, y: F64) {
+  (target, before) = (css(selector), everything(tab))
+  pixel = pixel_in(tab, target)
+  for corners in swipes {
+    scroll_to(tab, selector, top: 150.0)
+    top = tab.bounding_box(target).y
+    tab.finger_down(target, x, y)
+    expect everything(tab) == before
+    for (right, down) in corners {
+      tab.finger_move(target, x + right * pixel, y + down * pixel)
+      expect everything(tab) == before
+    }
+
+    tab.finger_up()
+    expect tab.bounding_box(target).y != top
+    expect everything(tab) == before
+  }
+}
+
+test "however crooked it is, a scroll from any slider or the strip changes nothing at all" {
+  set_time_limit(120s)
+  tab = open_phone(each(Lesson.spot, Lesson.free, Lesson.shoot), height: 600)
+  expect_only_scrolls(tab, "#strip", 360.0, -100.0)
+  for number in 1..=tab.count(css(".slider")) {
+    expect_only_scrolls(tab, ".slider:nth-child({number}) input", 145.0, 12.0)
+  }
+}
+
+test "after a scroll from a slider, the keyboard and the mouse still set it" {
+  tab = open_phone(:free)
+  size = "Size of the light"
+  scroll_to(tab, ".controls", top: 600.0)
+  expect swipe(tab, size, 165.0, 12.0, -120.0) > 50.0
+  tab.press_in(size, "right")
+  expect tab.attribute(size, "aria-valuetext") == "30.5 cm"
+  tab.point_at(size, 2.0, 12.0)
+  tab.pointer_down()
+  expect tab.attribute(size, "aria-valuetext") == "4 cm"
+  tab.point_at(size, 172.0, 60.0)
+  expect tab.attribute(size, "aria-valuetext") == "50 cm"
+}
+
+test "the spot follows a finger that slides along the strip, even if it then strays" {
+  tab = open_phone(:spot)
+  scroll_to(tab, "#strip", top: 400.0)
+  strip = tab.bounding_box(css("#strip"))
+  tab.finger_down(css("#strip"), 500.0, -100.0)
+  for (x, y, spot) in [(300.0, -100.0, "30 cm right"), (490.0, 200.0, "49 cm right")] {
+    tab.finger_move(css("#strip"), x, y)
+    expect tab.attribute("Spot", "aria-valuetext") == spot
+  }
+
+  tab.finger_up()
+  expect tab.bounding_box(css("#strip")) == strip
 }

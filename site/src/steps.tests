@@ -47,12 +47,17 @@ pub fn slide(tab: BrowserTab, to: (Int, Int)) {
 // Swipes this many pixels down from a point of an element, as `finger_down` counts it, and returns
 // how far down the page that scrolled.
 pub fn swipe(tab: BrowserTab, target: Str, x: F64, y: F64, down: F64) -> F64 {
-  box = tab.bounding_box(target)
-  is_drawing = tab.attribute(target, "viewBox") is not none
+  top = tab.bounding_box(target).y
   tab.finger_down(target, x, y)
-  tab.finger_move(target, x, y + if is_drawing { down * frame.width / box.width } else { down })
+  tab.finger_move(target, x, y + down * pixel_in(tab, target))
   tab.finger_up()
-  box.y - tab.bounding_box(target).y
+  top - tab.bounding_box(target).y
+}
+
+// A pixel's size in the units of `finger_down`, which in a drawing are millimeters.
+pub fn pixel_in(tab: BrowserTab, target: Str) -> F64 {
+  if tab.attribute(target, "viewBox") is none { return 1.0 }
+  frame.width / tab.bounding_box(target).width
 }
 
 pub fn tap_at(tab: BrowserTab, target: Str, x: F64, y: F64) {
