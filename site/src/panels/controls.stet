@@ -1,6 +1,9 @@
 // Sliders for all that the handles on the stage do, which suit a keyboard or a small screen.
+import browser
 import ../rules/scene { Card, Shade }
 import ../rules/survey
+import ../rules/vector { Vector }
+import ../stroke { Stroke }
 import ../studio
 import ../wording { centimeters }
 
@@ -51,6 +54,43 @@ view CardSliders(shade: Shade, card: Card) {
 }
 
 view Slider(label: Str, shown: Str, range: (Int, Int), step: Int = 1, current: Int, on.slide: Int) {
+  // The browser moves a slider as soon as a finger lands, even one that goes on to scroll. So the
+  // value is held back until the finger has tapped or slid.
+  var is_touched = false
+  var stroke: Stroke? = none
+  var held_back: Int? = none
+
+  fn pass_on() {
+    if @held_back.take() is some(value) { on.slide(value) }
+  }
+
+  fn let_go() {
+    @is_touched = false
+    @stroke = none
+    @held_back = none
+  }
+
+  fn watch_fingers(input: HTMLInputElement) {
+    input.on_touchstart(event => {
+      finger = event.target_touches.first() else return
+      @is_touched = true
+      @stroke = Stroke(Vector(finger.client_x, finger.client_y), true)
+    }, passive: true)
+
+    input.on_touchmove(event => {
+      finger = event.target_touches.first() else return
+      if edit @stroke is some(going) { going.move_to(finger.client_x, finger.client_y) }
+      if @stroke?.is_sliding == true { pass_on() }
+    }, passive: true)
+
+    input.on_touchend(_ => {
+      if @stroke?.is_tap() == true { pass_on() }
+      let_go()
+    })
+
+    input.on_touchcancel(_ => let_go())
+  }
+
   <label class="slider">
     <span>{label}</span>
     <b>{shown}</b>
@@ -62,7 +102,9 @@ view Slider(label: Str, shown: Str, range: (Int, Int), step: Int = 1, current: I
       max={range.1}
       step={step}
       value={current}
-      on.input={on.slide(value)}
+      on.mount={watch_fingers(element)}
+      on.pointercancel={@stroke = none}
+      on.input={if @is_touched and @stroke?.is_sliding != true { @held_back = value } else { on.slide(value) }}
     />
   </label>
 }

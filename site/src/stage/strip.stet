@@ -5,6 +5,7 @@ import ../rules/geometry { Point }
 import ../rules/meter { percent }
 import ../rules/survey { Reading, spot_width }
 import ../rules/vector { Vector, rounded }
+import ../stroke { Stroke }
 import ../studio
 import ./frame
 
@@ -14,14 +15,26 @@ const graph_height = 180.0
 const top = -264
 const band_height = 56
 
+data Press { pointer: Int, stroke: Stroke }
+
 pub view Strip(readings: [Reading], probed: Reading, to_fill: [Point]) {
-  var is_held = false
+  var press: Press? = none
 
   // The graph shrinks to fit a spot that's brighter than 100%.
   live scale = graph_height / max(readings.map(it => it.brightness.total()).max() else 1.0, 1.0)
 
-  fn probe_at(event: PointerEvent) {
-    if @is_held { studio.probe_near(rounded(frame.locate(event).x)) }
+  fn probe_at(event: PointerEvent) { studio.probe_near(rounded(frame.locate(event).x)) }
+
+  fn follow(event: PointerEvent) {
+    if edit @press is some(held) and held.pointer == event.id {
+      held.stroke.move_to(event.client_x, event.client_y)
+      if held.stroke.is_sliding { probe_at(event) }
+    }
+  }
+
+  fn finish(event: PointerEvent) {
+    if @press?.pointer != event.id { return }
+    if @press.take() is some(held) and held.stroke.is_tap() { probe_at(event) }
   }
 
   <figure class="strip">
@@ -31,12 +44,12 @@ pub view Strip(readings: [Reading], probed: Reading, to_fill: [Point]) {
       role="img"
       aria-label="Brightness along the table and the soup"
       on.pointerdown={
-        @is_held = event.button == 0
-        probe_at(event)
+        if event.button == 0 { @press = Press { pointer: event.id, stroke: Stroke.begun_by(event) } }
+        follow(event)
       }
-      on.pointermove={probe_at(event)}
-      on.pointerup={@is_held = false}
-      on.pointercancel={@is_held = false}
+      on.pointermove={follow(event)}
+      on.pointerup={finish(event)}
+      on.pointercancel={@press = none}
     >
       <Zone name="soup" left={-bowl.soup_radius} right={bowl.soup_radius}/>
       if to_fill is [first, .., last] { <Zone name="shadow" left={first.x} right={last.x}/> }
