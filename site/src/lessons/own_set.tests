@@ -1,5 +1,5 @@
-import test_tabs { BrowserTab, open_blank_tab }
-import ../steps { place, push, shown, turn_to }
+import test_tabs { BrowserTab, css, open_blank_tab, open_tab }
+import ../steps { drag, place, push, shown, turn_to }
 
 with test_tabs
 
@@ -45,4 +45,36 @@ test "with no room to save, her set still lasts while the page is open" {
   turn_to(tab, :spot)
   turn_to(tab, :free)
   expect place(tab, "Window") == "33 cm left, 43 cm up"
+}
+
+fn open_own_set() -> BrowserTab {
+  tab = open_tab("/")
+  turn_to(tab, :free)
+  tab
+}
+
+fn after_reload(tab: BrowserTab) -> List<Text> {
+  tab.reload()
+  turn_to(tab, :free)
+  ["Window", "Camera", "White card"].map(piece => place(tab, piece))
+}
+
+fn press_strip(tab: BrowserTab, x: F64) {
+  tab.point_at(css("#strip"), x, -100.0)
+  tab.pointer_down()
+  tab.pointer_up()
+}
+
+test "case 5: choosing a spot in a second tab keeps her set, but moving a piece there is saved" {
+  set_time_limit(120s)
+  (first, second) = (open_own_set(), open_own_set())
+  drag(first, (-330, 330), (-400, 450))
+  drag(first, (250, 490), (400, 300))
+  drag(second, (300, -20), (300, -20))
+  press_strip(second, -300.0)
+  second.type("Spot", "10")
+  expect after_reload(first)
+    == ["40 cm left, 45 cm up", "40 cm right, 30 cm up", "38 cm right, 12 cm up"]
+  drag(second, (380, 120), (450, 120))
+  expect after_reload(first)[2] == "45 cm right, 12 cm up"
 }
