@@ -1,5 +1,6 @@
 import test_tabs { BrowserTab, css, open_blank_tab, open_tab }
 import ../steps { drag, place, push, shown, turn_to }
+import ./lesson { Lesson }
 
 with test_tabs
 
@@ -77,4 +78,71 @@ test "case 5: choosing a spot in a second tab keeps her set, but moving a piece 
     == ["40 cm left, 45 cm up", "40 cm right, 30 cm up", "38 cm right, 12 cm up"]
   drag(second, (380, 120), (450, 120))
   expect after_reload(first)[2] == "45 cm right, 12 cm up"
+}
+
+// What's saved under a key, up to the spot, which comes last.
+fn saved_pieces(tab: BrowserTab, key: Str) -> Text {
+  text = tab.stored(:local, key) else panic("a set is saved")
+  expect text.contains(`"put_away"`) and text.contains(`"spot_x"`)
+  text.cut_text(`"spot_x"`).0
+}
+
+// A tab that's frozen, or in the back/forward cache, doesn't hear what another has saved.
+test "nothing that leaves the pieces alone changes the saved ones, however stale the tab is" {
+  set_time_limit(120s)
+  (passage, key) = each((Lesson.free, "own-set"), (Lesson.shoot, "shoot"))
+  elsewhere = open_tab("/", browser: "other")
+  turn_to(elsewhere, passage)
+  for _ in 0..2 { elsewhere.click("Use the black card") }
+
+  tab = open_tab("/")
+  turn_to(tab, passage)
+  is_heard = each(true, false)
+  for step in 0..6 {
+    push(elsewhere, "Window", "right", 1)
+    tab.store(:local, key, elsewhere.stored(:local, key), is_heard: is_heard)
+    match step {
+      0 => drag(tab, (300, -20), (-300, -20))
+      1 => press_strip(tab, 250.0)
+      2 => tab.type("Spot", "10")
+      3 => tab.press_in("Spot", "right")
+      4 => tab.click("Edge rays")
+      else => for turned in [Lesson.spot, passage] { turn_to(tab, turned) }
+    }
+
+    expect saved_pieces(tab, key) == saved_pieces(elsewhere, key)
+  }
+}
+
+test "the spot is saved too, even if it's all that she has changed" {
+  tab = open_own_set()
+  press_strip(tab, -250.0)
+  expect after_reload(tab)[0] == "33 cm left, 33 cm up"
+  expect tab.attribute("Spot", "aria-valuetext") == "25 cm left"
+}
+
+test "Reset and New setup start her set afresh, even from a second tab that has moved no piece" {
+  (first, second) = (open_own_set(), open_own_set())
+  push(first, "Camera", "up", 2)
+  press_strip(second, -250.0)
+  (button, camera) =
+    each(("Reset", "25 cm right, 49 cm up"), ("New setup", "43 cm right, 40 cm up"))
+  second.click(button)
+  first.reload()
+  turn_to(first, :free)
+  expect place(first, "Camera") == camera
+}
+
+test "with no room to save, choosing a spot keeps the pieces that she has moved" {
+  tab = open_tab("/")
+  passage = each(Lesson.free, Lesson.shoot)
+  turn_to(tab, passage)
+  push(tab, "Window", "left", 1)
+  tab.set_storage_full(true)
+  push(tab, "Window", "left", 1)
+  moved = place(tab, "Window")
+  press_strip(tab, -250.0)
+  turn_to(tab, :spot)
+  turn_to(tab, passage)
+  expect place(tab, "Window") == moved and tab.attribute("Spot", "aria-valuetext") == "25 cm left"
 }
