@@ -92,11 +92,9 @@ live as_arranged = OwnSet {
   spot_x: survey.spots[@probe].x,
 }
 
-task keep_own_set {
-  run while @current == :free
-  restart on @as_arranged
-
-  own_set.save(@as_arranged)
+// This replaces whatever another tab has saved, so it's only for a change to the pieces.
+fn keep_own_set() {
+  if @current == :free { own_set.save(@as_arranged) }
 }
 
 pub fn open(chosen: Lesson) {
@@ -111,12 +109,13 @@ fn bring_back(own: OwnSet) {
   @setup_number = own.setup_number.floor_mod(@current.setups().size)
   @arranged = placing.settled(own.set)
   @put_away = own.put_away
-  probe_near(own.spot_x)
+  @spot_x = own.spot_x
 }
 
 pub fn next_setup() {
   @setup_number = (@setup_number + 1) % @current.setups().size
   lay_out()
+  keep_own_set()
 }
 
 pub fn next_brief() {
@@ -127,6 +126,7 @@ pub fn next_brief() {
 pub fn start_over() {
   if @is_shooting { attempt.start(attempt.shoot.brief) }
   lay_out()
+  keep_own_set()
 }
 
 fn lay_out() {
@@ -162,11 +162,21 @@ pub fn allows(grip: Grip) -> Bool {
 
 pub fn probe_near(x: Int) {
   near = survey.spots[nearest_spot(x)].x
-  if @is_shooting { attempt.probe_at(near) } else { @spot_x = near }
+  if @is_shooting {
+    attempt.probe_at(near)
+  } else if near != @spot_x {
+    @spot_x = near
+    if @current == :free { own_set.save_spot(@as_arranged) }
+  }
 }
 
 pub fn arrange(set: Scene) {
-  if @is_shooting { attempt.replan(set) } else { @arranged = set }
+  if @is_shooting {
+    attempt.replan(set)
+  } else if set != @arranged {
+    @arranged = set
+    keep_own_set()
+  }
 }
 
 fn rearrange(make_change: fn(edit Scene)) {

@@ -51,4 +51,7 @@ pub fn replan(wanted: Scene) { change(it => it.shoot.replan(wanted)) }
 pub fn discard_plan() { change(it => it.shoot.discard_plan()) }
 pub fn move_stands() { change(it => it.shoot.move_stands()) }
 pub fn set_aside(shade: Shade, card: Card) { change(it => it.put_away[shade] = card) }
-pub fn probe_at(x: Coordinate) { change(it => it.spot_x = x) }
+
+// This does start from the newest save, so that it can't put back pieces that another tab has
+// moved.
+pub fn probe_at(x: Coordinate) { @slot.change(it => it.spot_x = x) }
