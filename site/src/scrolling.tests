@@ -1,7 +1,8 @@
 // A swipe that scrolls should only scroll.
 import test_tabs { BrowserTab, css }
 import ./lessons/lesson { Lesson }
-import ./steps { open_phone, pixel_in, scroll_to, shown, swipe, tap_at, turn_to }
+import ./shoot/planning { sheet_of }
+import ./steps { open_phone, pixel_in, scroll_to, shown, slide, swipe, tap_at, touch, turn_to }
 
 with test_tabs
 
@@ -49,6 +50,24 @@ test "case 4: a swipe from the strip neither does passage 1's task nor undoes it
   expect shown(tab, ".task h3, #feedback").starts_with("Done | This spot sees 12 of 24.")
   expect swipe(tab, strip, -315.0, -100.0, 120.0) < -50.0
   expect shown(tab, ".task h3") == "Done" and tab.count(css(".finished")) == 1
+}
+
+test "case 6: on a phone on its side, the window drags, and the rest of the stage scrolls" {
+  set_time_limit(120s)
+  tab = open_phone(:shoot, width: 667, height: 375)
+  stage = css("#stage")
+  scroll_to(tab, "#stage")
+  filling = tab.bounding_box(stage)
+  expect filling.y.abs() < 1.0 and filling.height >= 375.0
+  touch(tab, (0, 500))
+  slide(tab, (0, 350))
+  tab.finger_up()
+  expect tab.bounding_box(stage) == filling
+  expect swipe(tab, stage, -400.0, -150.0, -150.0) > 100.0
+  scroll_to(tab, "#stage")
+  expect swipe(tab, stage, 400.0, -460.0, 150.0) < -100.0
+  expect sheet_of(tab) == ["Window: center, 35 cm up, 30 cm across"]
+  expect tab.attribute("Spot", "aria-valuetext") == "16 cm right"
 }
 
 // All that the page shows, and all that it has saved.
