@@ -1,6 +1,9 @@
 // A swipe that scrolls should only scroll.
 import test_tabs { BrowserTab, css }
 import ./lessons/lesson { Lesson }
+import ./rules/dragging { Grip }
+import ./rules/geometry { Point }
+import ./rules/scene { Scene }
 import ./shoot/planning { sheet_of }
 import ./steps { open_phone, pixel_in, scroll_to, shown, slide, swipe, tap_at, touch, turn_to }
 
@@ -138,4 +141,69 @@ test "the spot follows a finger that slides along the strip, even if it then str
 
   tab.finger_up()
   expect tab.bounding_box(css("#strip")) == strip
+}
+
+// A place to take hold of each piece, and of one of its handles.
+fn grips_in(set: Scene) -> List<(Grip, Point)> {
+  var found: List<(Grip, Point)> = [
+    (:body(:light), set.light.center),
+    (:light_end(:first), set.light.face().from),
+    (:body(:camera), set.camera),
+  ]
+
+  for shade in scene.Shade.all {
+    card = set.card(shade) else continue
+    found.extend([(:body(:card(shade)), card.center), (:card_end(shade, :second), card.face().to)])
+  }
+
+  found
+}
+
+test "on the stage, what she can move drags and never scrolls, and all else only scrolls" {
+  set_time_limit(120s)
+  passage = each(Lesson.spot, Lesson.shine, Lesson.black_card, Lesson.free)
+  tab = open_phone(passage, height: 500)
+  setup = passage.setups()[0]
+  for (grip, at) in grips_in(setup.set) {
+    (x, y) = (F64(at.x), -F64(at.y))
+    for down in [50.0, -50.0] {
+      scroll_to(tab, "#stage", top: 100.0)
+      before = (everything(tab), pieces_drawn(tab))
+      scrolled = swipe(tab, css("#stage"), x, y, down)
+      has_changed = (everything(tab), pieces_drawn(tab)) != before
+      can_move = lesson.allows(passage, grip)
+      expect (scrolled == 0.0) == can_move and has_changed == can_move
+      if can_move { tab.click("Reset") }
+    }
+  }
+
+  // These are the empty air, and the table where passage 1 would be done.
+  if passage == :spot {
+    expect_only_scrolls(tab, "#stage", 360.0, -350.0)
+    expect_only_scrolls(tab, "#stage", 360.0, 20.0)
+  }
+}
+
+fn pieces_drawn(tab: BrowserTab) -> Text {
+  stage = tab.bounding_box(css("#stage"))
+  tab.bounding_boxes(css(".housing, .lens, .board"))
+    .map(box => "{box.x.round()} {(box.y - stage.y).round()} {box.height.round()}")
+    .join(", ")
+}
+
+test "a tap or a sideways slide on the stage chooses the spot" {
+  tab = open_phone(:spot)
+  scroll_to(tab, "#stage", top: 300.0)
+  tap_at(tab, css("#stage"), 450.0, -300.0)
+  expect tab.attribute("Spot", "aria-valuetext") == "45 cm right"
+  touch(tab, (450, -28))
+  slide(tab, (-200, 0))
+  expect tab.attribute("Spot", "aria-valuetext") == "20 cm left"
+
+  // This is too short to be told from a scroll until she lifts her finger.
+  tab.finger_up()
+  touch(tab, (-200, -28))
+  slide(tab, (-230, -28))
+  tab.finger_up()
+  expect tab.attribute("Spot", "aria-valuetext") == "23 cm left"
 }
