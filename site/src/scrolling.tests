@@ -5,7 +5,9 @@ import ./rules/dragging { Grip }
 import ./rules/geometry { Point }
 import ./rules/scene { Scene }
 import ./shoot/planning { sheet_of }
-import ./steps { open_phone, pixel_in, scroll_to, shown, slide, swipe, tap_at, touch, turn_to }
+import ./steps {
+  open_phone, pixel_in, place, scroll_to, shown, slide, swipe, tap_at, touch, turn_to,
+}
 
 with test_tabs
 
@@ -143,11 +145,12 @@ test "the spot follows a finger that slides along the strip, even if it then str
   expect tab.bounding_box(css("#strip")) == strip
 }
 
-// A place to take hold of each piece, and of one of its handles.
+// A place to take hold of each piece, and of one of its handles. None is near another piece, since
+// the browser gives a finger to a piece that it misses by a few pixels.
 fn grips_in(set: Scene) -> List<(Grip, Point)> {
   var found: List<(Grip, Point)> = [
     (:body(:light), set.light.center),
-    (:light_end(:first), set.light.face().from),
+    (:light_end(:second), set.light.face().to),
     (:body(:camera), set.camera),
   ]
 
@@ -172,7 +175,8 @@ test "on the stage, what she can move drags and never scrolls, and all else only
       scrolled = swipe(tab, css("#stage"), x, y, down)
       has_changed = (everything(tab), pieces_drawn(tab)) != before
       can_move = lesson.allows(passage, grip)
-      expect (scrolled == 0.0) == can_move and has_changed == can_move
+      is_on_table = grip is :body(:card(_)) and down > 0.0
+      expect (scrolled == 0.0) == can_move and has_changed == (can_move and not is_on_table)
       if can_move { tab.click("Reset") }
     }
   }
@@ -206,4 +210,22 @@ test "a tap or a sideways slide on the stage chooses the spot" {
   slide(tab, (-230, -28))
   tab.finger_up()
   expect tab.attribute("Spot", "aria-valuetext") == "23 cm left"
+}
+
+test "while she holds a piece, her other hand doesn't scroll the page or take the piece away" {
+  tab = open_phone(:spot)
+  scroll_to(tab, "#stage", top: 300.0)
+  stage = tab.bounding_box(css("#stage"))
+
+  // This is on a pane of the window, which goes when it becomes a lamp.
+  touch(tab, (-330, 345))
+  tab.type("Size of the light", "60")
+  slide(tab, (-330, 445))
+  tab.finger_down(css(".strip figcaption"), 100.0, 10.0, finger: 2)
+  tab.finger_move(css(".strip figcaption"), 100.0, -100.0, finger: 2)
+  tab.finger_up(finger: 2)
+  slide(tab, (-330, 545))
+  tab.finger_up()
+  expect tab.bounding_box(css("#stage")) == stage
+  expect place(tab, "Lamp") == "33 cm left, 53 cm up"
 }

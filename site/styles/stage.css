@@ -5,7 +5,7 @@
 /* Lengths inside the drawing are the room's millimeters. */
 .stage { position: relative; overflow: hidden; border-radius: 0.75rem 0.75rem 0 0; background: var(--room); }
 .stage canvas { position: absolute; inset: 0; width: 100%; height: 100%; }
-.stage svg { position: relative; display: block; width: 100%; touch-action: none; user-select: none; }
+.stage svg { position: relative; display: block; width: 100%; touch-action: pan-y; user-select: none; }
 .stage text { fill: var(--chalk); font-size: 19px; text-anchor: middle; pointer-events: none; }
 
 .stage .table { fill: #4a3524; }
@@ -38,6 +38,8 @@
 .movable, .handle { cursor: grab; outline: none; }
 .dragging, .dragging * { cursor: grabbing; }
 .fixed { pointer-events: none; }
+/* A window's parts are replaced when it becomes a lamp, and a finger on one would be lost with it. */
+.housing, .pane { pointer-events: none; }
 .movable .grab-area { stroke: rgb(255 255 255 / 0.35); stroke-width: 2; stroke-dasharray: 3 7; }
 .movable:hover .grab-area { fill: rgb(255 255 255 / 0.06); }
 .movable:focus-visible .grab-area { stroke: var(--chalk); stroke-width: 3; stroke-dasharray: 8 6; }

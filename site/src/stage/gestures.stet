@@ -1,12 +1,14 @@
 // Turns the pointer and the arrow keys into changes to the set.
+import browser
 import ../rules/dragging { Drag, Grip }
 import ../rules/scene { Piece }
 import ../rules/vector { Vector, rounded }
+import ../stroke { Stroke }
 import ../studio
 import ./frame
 
-// A gesture that drags nothing moves the measured spot.
-data Gesture { pointer: Int, drag: Drag?, layout: Int }
+// A gesture that drags nothing moves the measured spot, unless it turns out to be a scroll.
+data Gesture { pointer: Int, drag: Drag?, stroke: Stroke, layout: Int }
 
 var latest: Gesture? = none
 live gesture = if @latest?.layout == studio.layout_count { @latest } else { none }
@@ -16,6 +18,16 @@ var pressed: Grip? = none
 
 pub live is_dragging = @gesture is not none
 
+// The stage lets a finger scroll, and `touch-action` can't make an exception of a shape inside it.
+task stop_scrolling_in_drag {
+  document.on_touchmove(
+    event => if @gesture?.drag is not none and event.cancelable { event.prevent_default() },
+    passive: false,
+  )
+
+  await until false
+}
+
 pub fn press(grip: Grip) { @pressed = grip }
 
 pub fn begin(event: PointerEvent) {
@@ -24,6 +36,7 @@ pub fn begin(event: PointerEvent) {
   @latest = Gesture {
     pointer: event.id,
     drag: grip.map(it => Drag(it, studio.set, frame.locate(event))),
+    stroke: Stroke.begun_by(event),
     layout: studio.layout_count,
   }
 
@@ -32,17 +45,21 @@ pub fn begin(event: PointerEvent) {
 
 pub fn follow(event: PointerEvent) {
   if not is_in_charge(event) { return }
-  at = frame.locate(event)
   if edit @latest is some(held) and edit held.drag is some(drag) {
-    studio.arrange(drag.move_to(studio.set, at))
-  } else {
-    studio.probe_near(rounded(at.x))
+    studio.arrange(drag.move_to(studio.set, frame.locate(event)))
+  } else if edit @latest is some(held) {
+    held.stroke.move_to(event.client_x, event.client_y)
+    if held.stroke.is_sliding { probe_at(event) }
   }
 }
 
 pub fn finish(event: PointerEvent) {
-  if is_in_charge(event) { @latest = none }
+  if not is_in_charge(event) { return }
+  if @latest.take() is some(held) and held.drag is none and held.stroke.is_tap() { probe_at(event) }
 }
+
+// This is for an event on the stage or the strip.
+pub fn probe_at(event: PointerEvent) { studio.probe_near(rounded(frame.locate(event).x)) }
 
 // Puts back whatever is being dragged.
 pub fn cancel() {

@@ -6,8 +6,8 @@ import ../rules/meter { percent }
 import ../rules/survey { Reading, spot_width }
 import ../rules/vector { Vector, rounded }
 import ../stroke { Stroke }
-import ../studio
 import ./frame
+import ./gestures { probe_at }
 
 const graph_height = 180.0
 
@@ -22,8 +22,6 @@ pub view Strip(readings: [Reading], probed: Reading, to_fill: [Point]) {
 
   // The graph shrinks to fit a spot that's brighter than 100%.
   live scale = graph_height / max(readings.map(it => it.brightness.total()).max() else 1.0, 1.0)
-
-  fn probe_at(event: PointerEvent) { studio.probe_near(rounded(frame.locate(event).x)) }
 
   fn follow(event: PointerEvent) {
     if edit @press is some(held) and held.pointer == event.id {
