@@ -4,7 +4,7 @@ import ../rules/placing
 import ../rules/scene { Card, Light, Scene }
 import ../rules/sight { Beam, Sight }
 import ../rules/tracer { Tracer }
-import ../shoot/planning { checked, do_real_window, move_piece, open_brief }
+import ../shoot/planning { checked, do_real_window, move_piece, open_brief, plan_lamp }
 import ../steps { drag, open_with, shown, turn_to }
 
 with test_tabs
@@ -286,4 +286,51 @@ test "a lamp that's switched off hides the soup too" {
   drag(tab, (-480, 280), (-60, 400))
   expect tab.is_visible(role(:img, "The lamp is between the camera and the soup."))
   expect is_back_of_light(color_at(tab, -65.0)) and not is_back_of_light(color_at(tab, 65.0))
+}
+
+// Which of these spots of soup the picture shows the light's back in place of. The soup is 35 mm
+// above the middle of the bowl, and is squashed by the camera's angle.
+fn light_band(tab: BrowserTab, camera: Point, xs: [Int]) -> List<Int> {
+  toward = Vector.between(bowl.middle, camera).with_length(1.0)
+  side = if camera.x < 0 { -1.0 } else { 1.0 }
+  xs.filter(x => is_back_of_light(color_at(tab, side * toward.y * F64(x) - 35.0 * toward.x.abs())))
+}
+
+test "a lamp in front of nothing but the rim has no band, and one that hides soup covers just that" {
+  set_time_limit(120s)
+  tab = open_brief(:noon_sun)
+  (camera, xs) = (Point(380, 440), [50, 55, 80, 105, 110, 115])
+  plan_lamp(tab, (290, 280))
+  tab.click("Move the stands")
+  expect checked(tab)[3] == "0 cm" and light_band(tab, camera, xs) == []
+  expect tab.name_of(css("#photo")) == "A bowl of soup with no shine"
+  move_piece(tab, (290, 280), (280, 290))
+  expect checked(tab)[3] == "✗ 5.5 cm (was 0 cm)" and light_band(tab, camera, xs) == [55, 80, 105]
+  expect tab.name_of(css("#photo")) == "The lamp is between the camera and the soup."
+}
+
+test "passage 5 doesn't say that a lamp in front of the rim is in the way" {
+  set_time_limit(120s)
+  tab = open_tab("/")
+  turn_to(tab, :lamp)
+  for _ in 0..2 { tab.click("New setup") }
+  drag(tab, (0, 560), (300, 140))
+  expect light_band(tab, Point(520, 250), [0, 60, 80, 100, 115]) == []
+  expect tab.name_of(css("#photo")) == "A bowl of soup in the dark"
+  tab.click("Switch it on")
+  expect shown(tab, "#feedback")
+    == "Your guess missed. Move the lamp into the blue wedge that comes up off the soup."
+}
+
+test "passage 4 says that the window is in the way only once it hides soup that was in view" {
+  set_time_limit(120s)
+  tab = open_tab("/")
+  turn_to(tab, :shine)
+  xs = [-115, -110, -105, -100]
+  drag(tab, (120, 560), (-470, 600))
+  expect light_band(tab, Point(-470, 600), xs) == []
+  expect shown(tab, "#feedback") == "No trace reaches the window, so the soup looks matte."
+  drag(tab, (-470, 600), (-500, 600))
+  expect light_band(tab, Point(-500, 600), xs) == [-105, -100]
+  expect shown(tab, "#feedback") == "The window is between the camera and the soup."
 }
