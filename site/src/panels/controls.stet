@@ -104,7 +104,13 @@ view Slider(label: Str, shown: Str, range: (Int, Int), step: Int = 1, current: I
       value={current}
       on.mount={watch_fingers(element)}
       on.pointercancel={@stroke = none}
-      on.input={if @is_touched and @stroke?.is_sliding != true { @held_back = value } else { on.slide(value) }}
+      on.input={
+        if @is_touched and @stroke?.is_sliding != true {
+          @held_back = value
+        } else {
+          on.slide(value)
+        }
+      }
     />
   </label>
 }

@@ -31,6 +31,11 @@ pub fn Reflection.is_hidden_by(self, obstacle: Obstacle) -> Bool {
   @outcome is :hidden(hit) and hit.obstacle == obstacle
 }
 
+// With only the bowl on the set, the camera would see this spot.
+pub spec fn clears_bowl(view: Ray) -> Bool {
+  view.has_direction() and every edge in bowl.edges { misses(view, one_step, edge) }
+}
+
 // Whether the camera sees this card in place of soup that the bowl leaves in view.
 pub fn Reflection.is_covered_by(self, shade: Shade) -> Bool {
   claim result

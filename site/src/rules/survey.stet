@@ -1,6 +1,6 @@
 // Measures a whole scene, at a row of spots that runs along the table and over the soup.
 import ./bowl
-import ./geometry { Point, Ray, one_step }
+import ./geometry { Point, Ray, misses, one_step }
 import ./glare { Reflection, SoupX }
 import ./meter { Brightness, Meter, Surface }
 import ./placing { room_radius }
@@ -130,6 +130,13 @@ pub fn Survey.width_in_view(self) -> Int { spot_width * @reflections.count(it =>
 
 // Whether the camera sees the light's back in place of any of the soup.
 pub fn Survey.is_light_in_shot(self) -> Bool {
+  // It's said to be in the way only of soup that the bowl leaves in view, and that it does hide.
+  claim if result {
+    any trace in @reflections {
+      glare.clears_bowl(trace.view) and not misses(trace.view, one_step, @set().light.face())
+    }
+  }
+
   @reflections.any(it => it.is_hidden_by(:back_of_light))
 }
 

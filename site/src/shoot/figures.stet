@@ -32,6 +32,9 @@ pub fn Figures.new(set: Scene) -> Figures {
     }
   }
 
+  // Nor is the light said to be in the way.
+  claim if result.hidden == 0 { not Survey(set).is_light_in_shot() }
+
   now = Survey(set)
   bare = Survey(Scene { light: set.light, camera: set.camera })
   Figures {

@@ -42,7 +42,9 @@ pub view Strip(readings: [Reading], probed: Reading, to_fill: [Point]) {
       role="img"
       aria-label="Brightness along the table and the soup"
       on.pointerdown={
-        if event.button == 0 { @press = Press { pointer: event.id, stroke: Stroke.begun_by(event) } }
+        if event.button == 0 {
+          @press = Press { pointer: event.id, stroke: Stroke.begun_by(event) }
+        }
         follow(event)
       }
       on.pointermove={follow(event)}
