@@ -97,15 +97,11 @@ fn paint_pieces_in_shot(pen: Pen, survey: Survey) {
     (Obstacle.back_of_light, "#17130f"),
   ] {
     pen.fill_style = color
-    for (start, length) in stretches(survey.reflections, it => is_in_band(it, obstacle)) {
+    for (start, length) in stretches(survey.reflections, it => it.is_covered_by(obstacle)) {
       (top, bottom) = (past_soup(start), past_soup(start + length))
       pen.fill_rect(-300, top, 600, bottom - top)
     }
   }
-}
-
-fn is_in_band(trace: Reflection, obstacle: Obstacle) -> Bool {
-  if obstacle is :card(shade) { trace.is_covered_by(shade) } else { trace.is_hidden_by(obstacle) }
 }
 
 // The spots stop just short of the soup's edge, so a band that takes in the last one goes on to the

@@ -1,7 +1,7 @@
 // Traces backward from the camera, off the soup, to find out what each spot of it mirrors.
 import ./bowl
 import ./geometry { Point, Ray, Reach, meet_after, misses, one_step, stops_by }
-import ./scene { Scene, Shade }
+import ./scene { Scene }
 import ./tracer { Hit, Obstacle, Tracer, is_clear, passes_nothing }
 import ./vector { Vector }
 
@@ -36,14 +36,11 @@ pub spec fn clears_bowl(view: Ray) -> Bool {
   view.has_direction() and every edge in bowl.edges { misses(view, one_step, edge) }
 }
 
-// Whether the camera sees this card in place of soup that the bowl leaves in view.
-pub fn Reflection.is_covered_by(self, shade: Shade) -> Bool {
-  claim result
-    == (@is_hidden_by(:card(shade))
-      and @view.has_direction()
-      and every edge in bowl.edges { misses(@view, one_step, edge) })
+// Whether the camera sees this in place of soup that the bowl leaves in view.
+pub fn Reflection.is_covered_by(self, obstacle: Obstacle) -> Bool {
+  claim result == (@is_hidden_by(obstacle) and clears_bowl(@view))
 
-  @is_hidden_by(:card(shade)) and bowl.edges.all(edge => @view.reach_within(one_step, edge) is none)
+  @is_hidden_by(obstacle) and bowl.edges.all(edge => @view.reach_within(one_step, edge) is none)
 }
 
 // By the law of reflection, a ray leaves a level mirror as if it had come straight from the
@@ -88,6 +85,11 @@ pub fn Reflection.new(tracer: Tracer, x: SoupX) -> Reflection {
   // A spot is hidden just when something is in the camera's way.
   claim result.is_in_view()
     == (result.view.has_direction() and camera_sees(tracer.set, result.spot))
+
+  // The light is blamed only if its face is in the way.
+  claim if result.is_hidden_by(:back_of_light) and result.view.has_direction() {
+    not misses(result.view, one_step, tracer.set.light.face())
+  }
 
   // However a trace ends, it hasn't gone through anything.
   claim match result.outcome {

@@ -1,6 +1,6 @@
 import ./geometry { Segment }
 import ./placing
-import ./scene { Card, Light }
+import ./scene { Card, Light, Shade }
 
 // The lamp and the camera face each other across the soup, both at 45 degrees.
 const facing = Scene {

@@ -128,16 +128,15 @@ pub fn Survey.glare_width(self) -> Int { spot_width * @reflections.count(it => i
 // How many millimeters of the soup the camera sees.
 pub fn Survey.width_in_view(self) -> Int { spot_width * @reflections.count(it => it.is_in_view()) }
 
-// Whether the camera sees the light's back in place of any of the soup.
+// Whether the camera sees the light's back in place of any soup that the bowl leaves in view.
 pub fn Survey.is_light_in_shot(self) -> Bool {
-  // It's said to be in the way only of soup that the bowl leaves in view, and that it does hide.
   claim if result {
     any trace in @reflections {
       glare.clears_bowl(trace.view) and not misses(trace.view, one_step, @set().light.face())
     }
   }
 
-  @reflections.any(it => it.is_hidden_by(:back_of_light))
+  @reflections.any(it => it.is_covered_by(:back_of_light))
 }
 
 pub fn Survey.soup_percent(self) -> Int { @average_percent(reading => reading.is_on_soup()) }

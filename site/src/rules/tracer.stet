@@ -55,6 +55,7 @@ pub fn Tracer.first_hit(self, ray: Ray, limit: Reach) -> Hit? {
   claim if result is not none and ray.has_direction() { not is_clear(@set, ray, limit) }
   claim passes_nothing(@set, ray, result?.reach else limit)
   claim (result?.reach else limit).is_within(limit)
+  claim result?.obstacle != some(:back_of_light)
 
   var nearest = @first_card_hit(ray, limit)
   for i, edge in bowl.edges {
@@ -62,6 +63,7 @@ pub fn Tracer.first_hit(self, ray: Ray, limit: Reach) -> Hit? {
       == (@first_card_hit(ray, limit) is none
         and every passed in bowl.edges[..i] { ray.reach_within(limit, passed) is none })
     invariant (nearest?.reach else limit).is_within(limit)
+    invariant nearest?.obstacle != some(:back_of_light)
     invariant passes_no_card(@set, ray, nearest?.reach else limit)
     invariant every passed in bowl.edges[..i] { stops_by(ray, nearest?.reach else limit, passed) }
 

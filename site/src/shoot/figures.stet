@@ -1,8 +1,8 @@
 // The figures that a brief goes by. Widths are in millimeters, and brightness is in percent.
 import ../rules/geometry { one_step }
-import ../rules/scene { Scene, Shade }
+import ../rules/scene { Scene }
 import ../rules/survey { Survey, spot_width }
-import ../rules/tracer { is_clear }
+import ../rules/tracer { Obstacle, is_clear }
 import ../rules/glare { camera_sees }
 
 pub data Figures {
@@ -25,10 +25,10 @@ pub fn Figures.new(set: Scene) -> Figures {
   // A shot is clear just when the camera sees all of the soup that the bowl leaves in view.
   claim (result.hidden == 0) == is_shot_clear(Survey(set), cardless.set())
 
-  // The picture has no card's band while the checklist says that no soup is hidden.
+  // The picture has no band while the checklist says that no soup is hidden.
   claim if result.hidden == 0 {
     every trace in Survey(set).reflections {
-      every shade: Shade { not trace.is_covered_by(shade) }
+      every obstacle: Obstacle { not trace.is_covered_by(obstacle) }
     }
   }
 

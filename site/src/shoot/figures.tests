@@ -1,5 +1,5 @@
 import ../rules/geometry { Point }
-import ../rules/scene { Card, Light }
+import ../rules/scene { Card, Light, Shade }
 import ./brief { Brief }
 
 fn upright(x: Int, y: Int) -> Card { Card { center: Point(x, y), length: 240 } }
@@ -51,8 +51,19 @@ test "a card covers just the spots that are counted as hidden" {
   for (x, count) in [(-300, 0), (-250, 22)] {
     var set = low_camera
     set.set_card(shade, upright(x, 120))
-    covered = Survey(set).reflections.filter(it => it.is_covered_by(shade))
+    covered = Survey(set).reflections.filter(it => it.is_covered_by(:card(shade)))
     expect covered.map(it => it.spot.x) == List.filled_by(count, i => -95 + 5 * i)
     expect Figures(set).hidden == 5 * count
+  }
+}
+
+test "the light covers just the spots that are counted as hidden" {
+  for (center, count) in [(Point(290, 280), 0), (Point(280, 290), 11)] {
+    set = Scene { ..Brief.noon_sun.opening(), light: Light { center, size: 60 } }
+    now = Survey(set)
+    expect now.reflections.any(it => it.spot.x == 110 and it.is_hidden_by(:back_of_light))
+    covered = now.reflections.filter(it => it.is_covered_by(:back_of_light))
+    expect covered.map(it => it.spot.x) == List.filled_by(count, i => 55 + 5 * i)
+    expect Figures(set).hidden == 5 * count and now.is_light_in_shot() == (count > 0)
   }
 }
