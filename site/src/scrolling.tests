@@ -229,3 +229,24 @@ test "while she holds a piece, her other hand doesn't scroll the page or take th
   expect tab.bounding_box(css("#stage")) == stage
   expect place(tab, "Lamp") == "33 cm left, 53 cm up"
 }
+
+// A page doesn't coast in a test, so here another finger is still scrolling it.
+test "a finger that lands on a moving page isn't a tap" {
+  set_time_limit(120s)
+  tab = open_phone(:spot)
+  for (target, x, y) in [
+    (css("#stage"), 360.0, -300.0),
+    (css("#strip"), -360.0, -100.0),
+    (css(".slider:last-child input"), 165.0, 12.0),
+  ] {
+    scroll_to(tab, "#stage", top: 200.0)
+    before = everything(tab)
+    tab.finger_down(css("#photo"), 100.0, 50.0, finger: 2)
+    tab.finger_move(css("#photo"), 100.0, 10.0, finger: 2)
+    tap_at(tab, target, x, y)
+    tab.finger_up(finger: 2)
+    expect everything(tab) == before
+    tap_at(tab, target, x, y)
+    expect everything(tab) != before
+  }
+}
