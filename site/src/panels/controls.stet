@@ -2,8 +2,7 @@
 import browser
 import ../rules/scene { Card, Shade }
 import ../rules/survey
-import ../rules/vector { Vector }
-import ../stroke { Stroke }
+import ../stroke { Stroke, is_tap }
 import ../studio
 import ../wording { centimeters }
 
@@ -71,12 +70,7 @@ view Slider(label: Str, shown: Str, range: (Int, Int), step: Int = 1, current: I
   }
 
   fn watch_fingers(input: HTMLInputElement) {
-    input.on_touchstart(event => {
-      finger = event.target_touches.first() else return
-      @is_touched = true
-      @stroke = Stroke(Vector(finger.client_x, finger.client_y), true)
-    }, passive: true)
-
+    input.on_touchstart(_ => @is_touched = true, passive: true)
     input.on_touchmove(event => {
       finger = event.target_touches.first() else return
       if edit @stroke is some(going) { going.move_to(finger.client_x, finger.client_y) }
@@ -84,7 +78,7 @@ view Slider(label: Str, shown: Str, range: (Int, Int), step: Int = 1, current: I
     }, passive: true)
 
     input.on_touchend(_ => {
-      if @stroke?.is_tap() == true { pass_on() }
+      if @stroke is some(ended) and is_tap(ended) { pass_on() }
       let_go()
     })
 
@@ -103,6 +97,7 @@ view Slider(label: Str, shown: Str, range: (Int, Int), step: Int = 1, current: I
       step={step}
       value={current}
       on.mount={watch_fingers(element)}
+      on.pointerdown={@stroke = Stroke.begun_by(event)}
       on.pointercancel={@stroke = none}
       on.input={
         if @is_touched and @stroke?.is_sliding != true {

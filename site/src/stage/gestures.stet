@@ -3,7 +3,7 @@ import browser
 import ../rules/dragging { Drag, Grip }
 import ../rules/scene { Piece }
 import ../rules/vector { Vector, rounded }
-import ../stroke { Stroke }
+import ../stroke { Stroke, is_tap }
 import ../studio
 import ./frame
 
@@ -55,7 +55,7 @@ pub fn follow(event: PointerEvent) {
 
 pub fn finish(event: PointerEvent) {
   if not is_in_charge(event) { return }
-  if @latest.take() is some(held) and held.drag is none and held.stroke.is_tap() { probe_at(event) }
+  if @latest.take() is some(held) and held.drag is none and is_tap(held.stroke) { probe_at(event) }
 }
 
 // This is for an event on the stage or the strip.

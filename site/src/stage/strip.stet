@@ -5,7 +5,7 @@ import ../rules/geometry { Point }
 import ../rules/meter { percent }
 import ../rules/survey { Reading, spot_width }
 import ../rules/vector { Vector, rounded }
-import ../stroke { Stroke }
+import ../stroke { Stroke, is_tap }
 import ./frame
 import ./gestures { probe_at }
 
@@ -32,7 +32,7 @@ pub view Strip(readings: [Reading], probed: Reading, to_fill: [Point]) {
 
   fn finish(event: PointerEvent) {
     if @press?.pointer != event.id { return }
-    if @press.take() is some(held) and held.stroke.is_tap() { probe_at(event) }
+    if @press.take() is some(held) and is_tap(held.stroke) { probe_at(event) }
   }
 
   <figure class="strip">
