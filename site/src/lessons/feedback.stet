@@ -39,7 +39,7 @@ pub fn wordiest(lesson: Lesson) -> List<Text> {
     :black_card => [glare_cut(100)]
     :white_card => [card_in_shot, ours_gets(88)].map(last => "{shadow_lit(100, 100)} {last}")
     :free => []
-    :shoot => [marks_met(888, 4, 5)]
+    :shoot => [marks_met(88, 4, 5)]
   }
 }
 

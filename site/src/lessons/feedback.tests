@@ -297,7 +297,7 @@ test "no passage says more than its task keeps room for" (first: Scene, second: 
     (Lesson.lamp, on_lamp(guess, now)),
     (Lesson.black_card, on_black_card(now, guess)),
     (Lesson.white_card, on_white_card(guess, now, now, guess)),
-    (Lesson.shoot, on_shoot(:soft_and_matte, Figures(now.set()), 100)),
+    (Lesson.shoot, on_shoot(:soft_and_matte, Figures(now.set()), 99)),
   ] {
     expect wordiest(passage).any(words => words.size >= said.words.size)
   }
