@@ -6,7 +6,8 @@ import ./rules/geometry { Point }
 import ./rules/scene { Scene }
 import ./shoot/planning { sheet_of }
 import ./steps {
-  open_phone, pixel_in, place, scroll_to, shown, slide, swipe, tap_at, touch, turn_to,
+  open_phone, pixel_in, place, scroll_to, shown, slide, spot_of, status, swipe, tap_at, touch,
+  turn_to, verdict,
 }
 
 with test_tabs
@@ -49,12 +50,12 @@ test "case 4: a swipe from the strip neither does passage 1's task nor undoes it
   strip = css("#strip")
   scroll_to(tab, "#strip", top: 400.0)
   expect swipe(tab, strip, 360.0, -100.0, 120.0) < -50.0
-  expect shown(tab, ".task h3, .slider b") == "Try it | 32 cm right | 30 cm"
+  expect status(tab) == "Try it" and shown(tab, ".slider b") == "32 cm right | 30 cm"
   expect tab.count(css(".finished")) == 0
   tap_at(tab, strip, 360.0, -100.0)
-  expect shown(tab, ".task h3, #feedback").starts_with("Done | This spot sees 12 of 24.")
+  expect verdict(tab).starts_with("Done | This spot sees 12 of 24.")
   expect swipe(tab, strip, -315.0, -100.0, 120.0) < -50.0
-  expect shown(tab, ".task h3") == "Done" and tab.count(css(".finished")) == 1
+  expect status(tab) == "Done" and tab.count(css(".finished")) == 1
 }
 
 test "case 6: on a phone on its side, the window drags, and the rest of the stage scrolls" {
@@ -72,7 +73,7 @@ test "case 6: on a phone on its side, the window drags, and the rest of the stag
   scroll_to(tab, "#stage")
   expect swipe(tab, stage, 400.0, -460.0, 150.0) < -100.0
   expect sheet_of(tab) == ["Window: center, 35 cm up, 30 cm across"]
-  expect tab.attribute("Spot", "aria-valuetext") == "16 cm right"
+  expect spot_of(tab) == "16 cm right"
 }
 
 // All that the page shows, and all that it has saved.
@@ -138,7 +139,7 @@ test "the spot follows a finger that slides along the strip, even if it then str
   tab.finger_down(css("#strip"), 500.0, -100.0)
   for (x, y, spot) in [(300.0, -100.0, "30 cm right"), (490.0, 200.0, "49 cm right")] {
     tab.finger_move(css("#strip"), x, y)
-    expect tab.attribute("Spot", "aria-valuetext") == spot
+    expect spot_of(tab) == spot
   }
 
   tab.finger_up()
@@ -199,17 +200,17 @@ test "a tap or a sideways slide on the stage chooses the spot" {
   tab = open_phone(:spot)
   scroll_to(tab, "#stage", top: 300.0)
   tap_at(tab, css("#stage"), 450.0, -300.0)
-  expect tab.attribute("Spot", "aria-valuetext") == "45 cm right"
+  expect spot_of(tab) == "45 cm right"
   touch(tab, (450, -28))
   slide(tab, (-200, 0))
-  expect tab.attribute("Spot", "aria-valuetext") == "20 cm left"
+  expect spot_of(tab) == "20 cm left"
 
   // This is too short to be told from a scroll until she lifts her finger.
   tab.finger_up()
   touch(tab, (-200, -28))
   slide(tab, (-230, -28))
   tab.finger_up()
-  expect tab.attribute("Spot", "aria-valuetext") == "23 cm left"
+  expect spot_of(tab) == "23 cm left"
 }
 
 test "while she holds a piece, her other hand doesn't scroll the page or take the piece away" {

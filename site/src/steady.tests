@@ -2,7 +2,9 @@
 import test_tabs { BrowserTab, css }
 import ./lessons/lesson { Lesson }
 import ./rules/scene { Piece }
-import ./steps { drag, open_phone, place, point, scroll_to, shown, slide, touch, turn_to }
+import ./steps {
+  drag, open_phone, place, point, reply, scroll_to, shown, slide, status, touch, turn_to, verdict,
+}
 
 with test_tabs
 
@@ -17,14 +19,13 @@ test "case 1: a black card that's wiggled stays at its height, and the task stay
   for x in [-240, -237, -240, -237, -240, -237, -240] {
     slide(tab, (x, 180))
     expect tab.bounding_box(css("#stage")) == stage
-    expect place(tab, "Black card").ends_with(", 18 cm up") and shown(tab, ".task h3") == "Done"
+    expect place(tab, "Black card").ends_with(", 18 cm up") and status(tab) == "Done"
   }
 
   tab.finger_up()
   expect tab.bounding_box(css("#stage")) == stage
   expect place(tab, "Black card") == "24 cm left, 18 cm up"
-  expect shown(tab, ".task h3, #feedback")
-    .starts_with("Done | The glare is gone, and the soup still reads 52%.")
+  expect verdict(tab).starts_with("Done | The glare is gone, and the soup still reads 52%.")
 }
 
 test "case 2: a camera that's dragged level stays level" {
@@ -41,7 +42,7 @@ test "case 2: a camera that's dragged level stays level" {
 
   tab.finger_up()
   expect tab.bounding_box(css("#stage")) == stage
-  expect shown(tab, ".task h3, #feedback").starts_with("Done | 5 cm of soup shines.")
+  expect verdict(tab).starts_with("Done | 5 cm of soup shines.")
 }
 
 // These give each of the page's layouts, with one, two or three columns.
@@ -55,7 +56,7 @@ fn layout(tab: BrowserTab) -> List<(F64, F64)> {
 
 fn expect_steady_and_readable(tab: BrowserTab, opening: [(F64, F64)]) {
   expect layout(tab) == opening
-  if shown(tab, "#feedback").is_empty() { return }
+  if reply(tab).is_empty() { return }
   [card, words] = tab.bounding_boxes(css(".task, #feedback")) else panic("the task has words")
   expect words.y + words.height <= card.y + card.height
 }

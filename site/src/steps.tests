@@ -15,6 +15,24 @@ pub fn drag(tab: BrowserTab, from: (Int, Int), to: (Int, Int)) {
   tab.pointer_up()
 }
 
+// This is halfway down the table's edge, under the pin.
+const table_y = -20
+
+// Presses the table.
+pub fn choose_spot(tab: BrowserTab, x: Int) { drag_spot(tab, x, x) }
+
+pub fn drag_spot(tab: BrowserTab, from: Int, to: Int) { drag(tab, (from, table_y), (to, table_y)) }
+
+pub fn press_strip(tab: BrowserTab, x: Int) {
+  tab.point_at(css("#strip"), F64(x), -100.0)
+  tab.pointer_down()
+  tab.pointer_up()
+}
+
+pub fn spot_of(tab: BrowserTab) -> Text {
+  tab.attribute("Spot", "aria-valuetext") else panic("the slider says where the spot is")
+}
+
 pub fn place(tab: BrowserTab, piece: Str) -> Text {
   description = tab.attribute(piece, "aria-description") else panic("a piece says where it is")
   description.cut_text(". ").0
@@ -23,8 +41,22 @@ pub fn place(tab: BrowserTab, piece: Str) -> Text {
 // The text of whatever a selector matches.
 pub fn shown(tab: BrowserTab, selector: Str) -> Text { tab.texts(css(selector)).join(" | ") }
 
+// "Guess first", "Try it" or "Done".
+pub fn status(tab: BrowserTab) -> Text { shown(tab, ".task > h3") }
+
+// What the task says about the set.
+pub fn reply(tab: BrowserTab) -> Text { shown(tab, "#feedback") }
+
+pub fn verdict(tab: BrowserTab) -> Text { "{status(tab)} | {reply(tab)}" }
+
 pub fn turn_to(tab: BrowserTab, passage: Lesson) {
   tab.click(css("[data-tip=\"{passage.title}\"]"))
+}
+
+pub fn open_passage(passage: Lesson) -> BrowserTab {
+  tab = open_tab("/")
+  turn_to(tab, passage)
+  tab
 }
 
 pub fn open_phone(passage: Lesson, width: Int = 390, height: Int = 844) -> BrowserTab {
@@ -78,8 +110,7 @@ pub fn push(tab: BrowserTab, piece: Str, direction: Str, times: Int) {
 
 // Opens passage 8, and arranges a scene there by hand.
 pub fn open_with(set: Scene) -> BrowserTab {
-  tab = open_tab("/")
-  turn_to(tab, :free)
+  tab = open_passage(:free)
   tab.click("New setup")
   start = Lesson.free.setups()[1].set
 

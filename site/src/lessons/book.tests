@@ -1,57 +1,56 @@
 import test_tabs { BrowserTab, css, open_tab }
 import ../rules/geometry { Point }
 import ../rules/scene { Card, Light, Scene }
-import ../steps { drag, open_with, place, point, push, shown, turn_to }
+import ../steps {
+  choose_spot, drag, open_passage, open_with, place, point, push, reply, shown, status, turn_to,
+  verdict,
+}
 
 with test_tabs
 
 test "the first task is done at a spot that sees half of the window" {
   tab = open_tab("/")
-  expect shown(tab, ".task h3, #feedback")
-    == "Try it | This spot sees 9 of 24. Come further out of the shadow."
+  expect verdict(tab) == "Try it | This spot sees 9 of 24. Come further out of the shadow."
 
   // The line from the window's middle at (-330, 330) past the rim at (130, 110) lands at 360.
-  drag(tab, (320, -20), (360, -20))
-  expect shown(tab, ".task h3, #feedback").starts_with("Done | This spot sees 12 of 24.")
-  drag(tab, (360, -20), (500, -20))
-  expect shown(tab, "#feedback").ends_with("Go deeper into the shadow.")
+  choose_spot(tab, 360)
+  expect verdict(tab).starts_with("Done | This spot sees 12 of 24.")
+  choose_spot(tab, 500)
+  expect reply(tab).ends_with("Go deeper into the shadow.")
 }
 
 test "growing the lamp into a window softens the shadow" {
   tab = open_tab("/")
   tab.click("Next")
-  expect shown(tab, ".task h3, #feedback") == "Try it | The soft edge is 2 cm wide."
+  expect verdict(tab) == "Try it | The soft edge is 2 cm wide."
   tab.type("Size of the light", "400")
-  expect shown(tab, ".task h3") == "Done" and tab.is_visible("Window")
+  expect status(tab) == "Done" and tab.is_visible("Window")
 }
 
 test "the soup shines when the camera faces the window across it" {
-  tab = open_tab("/")
-  turn_to(tab, :shine)
-  expect shown(tab, ".task h3, #glare") == "Try it | 0 cm"
+  tab = open_passage(:shine)
+  expect status(tab) == "Try it" and shown(tab, "#glare") == "0 cm"
   expect tab.count(css(".movable")) == 1 and tab.count(css(".handle")) == 0
   push(tab, "Camera", "right", 6)
   push(tab, "Camera", "down", 4)
-  expect shown(tab, ".task h3") == "Done"
+  expect status(tab) == "Done"
 }
 
 test "the black card has to stop the glare without hiding the soup or darkening it" {
-  tab = open_tab("/")
-  turn_to(tab, :black_card)
+  tab = open_passage(:black_card)
   drag(tab, (-520, 120), (300, 220))
-  expect shown(tab, ".task h3, #feedback, #glare")
-    == "Try it | The card is between the camera and the soup. | 0 cm"
+  expect verdict(tab) == "Try it | The card is between the camera and the soup."
+  expect shown(tab, "#glare") == "0 cm"
   drag(tab, (300, 220), (-150, 220))
-  expect shown(tab, "#feedback").ends_with("Hide less of the window.")
+  expect reply(tab).ends_with("Hide less of the window.")
   drag(tab, (-150, 220), (-240, 180))
-  expect shown(tab, ".task h3, #glare") == "Done | 0 cm"
+  expect status(tab) == "Done" and shown(tab, "#glare") == "0 cm"
   tab.click("Reset")
   expect place(tab, "Black card") == "52 cm left, 12 cm up"
 }
 
 test "cards and rays can be switched on and off" {
-  tab = open_tab("/")
-  turn_to(tab, :free)
+  tab = open_passage(:free)
   expect tab.count(css(".board-white")) == 1 and tab.count(css(".fill-ray")) > 0
   tab.click("Use the white card")
   tab.click("Use the black card")
@@ -62,8 +61,7 @@ test "cards and rays can be switched on and off" {
 }
 
 test "a later setup doesn't carry over to a passage that has only one" {
-  tab = open_tab("/")
-  turn_to(tab, :free)
+  tab = open_passage(:free)
   tab.click("New setup")
   expect place(tab, "Lamp") == "30 cm right, 54 cm up"
   turn_to(tab, :size)
@@ -81,8 +79,7 @@ test "turning the page in the middle of a drag doesn't bring the old set along" 
 }
 
 test "a card that's switched off to compare comes back where she had it" {
-  tab = open_tab("/")
-  turn_to(tab, :free)
+  tab = open_passage(:free)
   push(tab, "White card", "up", 2)
   tab.click("Use the white card")
   tab.click("Use the white card")
@@ -90,8 +87,7 @@ test "a card that's switched off to compare comes back where she had it" {
 }
 
 test "her own set is still there after she looks back at another passage" {
-  tab = open_tab("/")
-  turn_to(tab, :free)
+  tab = open_passage(:free)
   push(tab, "Window", "up", 2)
   turn_to(tab, :white_card)
   tab.click("Next")
@@ -115,7 +111,7 @@ test "nothing but Reset and New setup loses any part of her own set" {
     black_card: Card { center: Point(-200, 200), tilt: 30, length: 105 },
   })
 
-  drag(tab, (-180, -20), (-555, -20))
+  choose_spot(tab, -555)
   made = arrangement(tab)
   for detour in Detour.all {
     match detour {

@@ -3,57 +3,52 @@ import ../rules/geometry { Point }
 import ../rules/placing
 import ../rules/scene { Card, Light, Scene }
 import ../rules/sight { Sight }
-import ../steps { drag, place, push, shown, turn_to }
+import ../steps { choose_spot, drag, open_passage, place, push, reply, shown, status, verdict }
 import ./lesson { Lesson }
 
 test "the window stays put until she has answered, and then shows whether she was right"
     with test_tabs {
-  tab = open_tab("/")
-  turn_to(tab, :distance)
+  tab = open_passage(:distance)
   for (answer, opening) in [
     ("Softer", "In fact it's harder."),
     ("Harder", "Harder, as you said."),
   ] {
     expect tab.count(css(".movable, .example")) == 0
     tab.click(answer)
-    expect shown(tab, ".task h3") == "Try it" and tab.count(css(".movable, .example")) == 2
+    expect status(tab) == "Try it" and tab.count(css(".movable, .example")) == 2
     drag(tab, (-190, 310), (-380, 530))
 
     // The end samples' lines past the rim land at 223 and 489, with 1 cm more of soft edge on the
     // left. From the outline they land at 224 and 320.
-    expect shown(tab, "#feedback")
-      .starts_with("{opening} The soft edge went from 27.5 cm to 10 cm.")
+    expect reply(tab).starts_with("{opening} The soft edge went from 27.5 cm to 10 cm.")
     tab.click("Reset")
   }
 }
 
 test "nothing gives the lamp's place away until it's switched on" with test_tabs {
-  tab = open_tab("/")
-  turn_to(tab, :lamp)
+  tab = open_passage(:lamp)
   push(tab, "Lamp", "left", 10)
   push(tab, "Lamp", "down", 4)
   clues = css(".wedge, .glare-marks, #glare, #direct-glow, #strip")
-  expect tab.count(clues) == 0 and shown(tab, ".task h3") == "Guess first"
+  expect tab.count(clues) == 0 and status(tab) == "Guess first"
   tab.click("Switch it on")
   expect tab.count(clues) == 5
-  expect shown(tab, ".task h3, #feedback").starts_with("Done | You guessed right.")
+  expect verdict(tab).starts_with("Done | You guessed right.")
   tab.click("New setup")
   expect tab.count(clues) == 0
 }
 
 test "a lamp that missed can be moved, but the guess is still a miss" with test_tabs {
-  tab = open_tab("/")
-  turn_to(tab, :lamp)
+  tab = open_passage(:lamp)
   tab.click("Switch it on")
-  expect shown(tab, ".task h3, #feedback").starts_with("Try it | Your guess missed.")
+  expect verdict(tab).starts_with("Try it | Your guess missed.")
   push(tab, "Lamp", "left", 10)
   push(tab, "Lamp", "down", 4)
-  expect shown(tab, ".task h3, #feedback").starts_with("Done | Your guess missed.")
+  expect verdict(tab).starts_with("Done | Your guess missed.")
 }
 
 test "the strip shows the white card's fill only once the guess is made" with test_tabs {
-  tab = open_tab("/")
-  turn_to(tab, :white_card)
+  tab = open_passage(:white_card)
   push(tab, "White card", "left", 2)
   push(tab, "White card", "down", 8)
   expect place(tab, "White card") == "45 cm right, 12 cm up"
@@ -64,12 +59,11 @@ test "the strip shows the white card's fill only once the guess is made" with te
   tab.click("Put the card there")
   expect shown(tab, ".cursor text") == "6%"
   expect tab.attribute(css(".area-fill"), "points") != tab.attribute(css(".area-direct"), "points")
-  expect shown(tab, ".task h3, #feedback")
+  expect verdict(tab)
     == "Try it | Your guess lit the shadow to 7%. Ours, at the dashed outline, gets 16%."
   push(tab, "White card", "left", 3)
   tab.type("White card's tilt", "-15")
-  expect shown(tab, ".task h3, #feedback")
-    .starts_with("Done | Your guess lit the shadow to 7%, and now it's at 16%.")
+  expect verdict(tab).starts_with("Done | Your guess lit the shadow to 7%, and now it's at 16%.")
 }
 
 test "each of our own cards does the task, and none of the starting ones does" {
@@ -93,36 +87,30 @@ test "a white card that hides or darkens the soup is pointed out" {
 }
 
 test "a camera that's behind the window is told so" with test_tabs {
-  tab = open_tab("/")
-  turn_to(tab, :shine)
+  tab = open_passage(:shine)
   drag(tab, (120, 560), (-550, 450))
-  expect shown(tab, ".task h3, #feedback")
-    == "Try it | The window is between the camera and the soup."
+  expect verdict(tab) == "Try it | The window is between the camera and the soup."
 }
 
 test "a lamp that glares from inside the shot is a miss, and has to be moved out" with test_tabs {
-  tab = open_tab("/")
-  turn_to(tab, :lamp)
+  tab = open_passage(:lamp)
   tab.click("New setup")
   drag(tab, (-480, 280), (-60, 400))
   tab.click("Switch it on")
-  expect shown(tab, ".task h3, #feedback, #glare")
-    == "Try it | Your guess missed. The lamp is between the camera and the soup. | 3.5 cm"
+  expect verdict(tab) == "Try it | Your guess missed. The lamp is between the camera and the soup."
+  expect shown(tab, "#glare") == "3.5 cm"
   drag(tab, (-60, 400), (0, 400))
-  expect shown(tab, ".task h3, #feedback")
-    .starts_with("Done | Your guess missed. From here it glares on 4 cm of soup.")
+  expect verdict(tab).starts_with("Done | Your guess missed. From here it glares on 4 cm of soup.")
 }
 
 test "a soft edge that runs off the table is quoted as that, and judged by its number"
     with test_tabs {
-  tab = open_tab("/")
-  turn_to(tab, :size)
+  tab = open_passage(:size)
   tab.type("Size of the light", "300")
   drag(tab, (-300, 420), (-500, 200))
-  expect shown(tab, ".task h3, #feedback") == "Try it | The soft edge is 18.5 cm or more wide."
+  expect verdict(tab) == "Try it | The soft edge is 18.5 cm or more wide."
   drag(tab, (-500, 200), (-330, 330))
-  expect shown(tab, ".task h3, #feedback")
-    .starts_with("Done | The soft edge is 35 cm or more wide.")
+  expect verdict(tab).starts_with("Done | The soft edge is 35 cm or more wide.")
 }
 
 // The soft edge as a sentence should give it. It's cut short if the light faces either end of the
@@ -149,7 +137,6 @@ test "every sentence that quotes a width says if the table's end cuts it short" 
 // The tests below try each task at the last step short of its mark, and at the first that meets it.
 
 fn task_of(tab: BrowserTab) -> Text { shown(tab, ".task p:first-of-type") }
-fn verdict(tab: BrowserTab) -> Text { shown(tab, ".task h3, #feedback") }
 
 test "about half of the window is from 11 to 13 of its samples" with test_tabs {
   tab = open_tab("/")
@@ -159,14 +146,13 @@ test "about half of the window is from 11 to 13 of its samples" with test_tabs {
     (380, "Done | This spot sees 13 of 24."),
     (385, "Try it | This spot sees 14 of 24."),
   ] {
-    drag(tab, (x, -20), (x, -20))
+    choose_spot(tab, x)
     expect verdict(tab).starts_with(opening)
   }
 }
 
 test "the soft edge has to be as wide as the task says" with test_tabs {
-  tab = open_tab("/")
-  turn_to(tab, :size)
+  tab = open_passage(:size)
   expect task_of(tab).ends_with(" until the soft edge is 25 cm wide.")
   tab.type("Size of the light", "370")
   expect verdict(tab) == "Try it | The soft edge is 24.5 cm wide."
@@ -175,8 +161,7 @@ test "the soft edge has to be as wide as the task says" with test_tabs {
 }
 
 test "the window has to be within 4 cm of its outline" with test_tabs {
-  tab = open_tab("/")
-  turn_to(tab, :distance)
+  tab = open_passage(:distance)
   tab.click("Harder")
   drag(tab, (-190, 310), (-380, 480))
   expect verdict(tab) == "Try it | Now find out. Drag the window back to the dashed outline."
@@ -197,8 +182,7 @@ test "those 4 cm are the same in every direction, and whatever she answered" {
 }
 
 test "as much of the soup has to shine as the task says" with test_tabs {
-  tab = open_tab("/")
-  turn_to(tab, :shine)
+  tab = open_passage(:shine)
   expect task_of(tab) == "Drag the camera until 5 cm of the soup shines."
   drag(tab, (120, 560), (300, 500))
   expect verdict(tab) == "Try it | 4.5 cm of soup shines. Keep going."
@@ -229,8 +213,7 @@ test "one spot of glare is enough from the lamp, and one hidden spot is too many
 }
 
 test "a right guess doesn't count once the lamp is moved into the shot" with test_tabs {
-  tab = open_tab("/")
-  turn_to(tab, :lamp)
+  tab = open_passage(:lamp)
   tab.click("New setup")
   drag(tab, (-480, 280), (0, 400))
   tab.click("Switch it on")
@@ -240,8 +223,7 @@ test "a right guess doesn't count once the lamp is moved into the shot" with tes
 
 test "the black card has to take all the glare, and leave the light that the task says"
     with test_tabs {
-  tab = open_tab("/")
-  turn_to(tab, :black_card)
+  tab = open_passage(:black_card)
   expect task_of(tab).ends_with(" all the glare, but keep the light on the soup at 45% or more.")
   var at = (-520, 120)
   for (to, opening) in [
@@ -258,8 +240,7 @@ test "the black card has to take all the glare, and leave the light that the tas
 }
 
 test "the white card has to fill the shadow as far as the task says" with test_tabs {
-  tab = open_tab("/")
-  turn_to(tab, :white_card)
+  tab = open_passage(:white_card)
   expect task_of(tab).contains(" to an average of 12%, without hiding or darkening the soup?")
   drag(tab, (550, 480), (370, 120))
   tab.click("Put the card there")

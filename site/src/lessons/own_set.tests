@@ -1,5 +1,7 @@
-import test_tabs { BrowserTab, css, open_blank_tab, open_tab }
-import ../steps { drag, place, push, shown, turn_to }
+import test_tabs { BrowserTab, open_blank_tab, open_tab }
+import ../steps {
+  choose_spot, drag, drag_spot, open_passage, place, press_strip, push, spot_of, turn_to,
+}
 import ./lesson { Lesson }
 
 with test_tabs
@@ -48,31 +50,19 @@ test "with no room to save, her set still lasts while the page is open" {
   expect place(tab, "Window") == "33 cm left, 43 cm up"
 }
 
-fn open_own_set() -> BrowserTab {
-  tab = open_tab("/")
-  turn_to(tab, :free)
-  tab
-}
-
 fn after_reload(tab: BrowserTab) -> List<Text> {
   tab.reload()
   turn_to(tab, :free)
   ["Window", "Camera", "White card"].map(piece => place(tab, piece))
 }
 
-fn press_strip(tab: BrowserTab, x: F64) {
-  tab.point_at(css("#strip"), x, -100.0)
-  tab.pointer_down()
-  tab.pointer_up()
-}
-
 test "case 5: choosing a spot in a second tab keeps her set, but moving a piece there is saved" {
   set_time_limit(120s)
-  (first, second) = (open_own_set(), open_own_set())
+  (first, second) = (open_passage(:free), open_passage(:free))
   drag(first, (-330, 330), (-400, 450))
   drag(first, (250, 490), (400, 300))
-  drag(second, (300, -20), (300, -20))
-  press_strip(second, -300.0)
+  choose_spot(second, 300)
+  press_strip(second, -300)
   second.type("Spot", "10")
   expect after_reload(first)
     == ["40 cm left, 45 cm up", "40 cm right, 30 cm up", "38 cm right, 12 cm up"]
@@ -95,15 +85,14 @@ test "nothing that leaves the pieces alone changes the saved ones, however stale
   turn_to(elsewhere, passage)
   for _ in 0..2 { elsewhere.click("Use the black card") }
 
-  tab = open_tab("/")
-  turn_to(tab, passage)
+  tab = open_passage(passage)
   is_heard = each(true, false)
   for step in 0..6 {
     push(elsewhere, "Window", "right", 1)
     tab.store(:local, key, elsewhere.stored(:local, key), is_heard: is_heard)
     match step {
-      0 => drag(tab, (300, -20), (-300, -20))
-      1 => press_strip(tab, 250.0)
+      0 => drag_spot(tab, 300, -300)
+      1 => press_strip(tab, 250)
       2 => tab.type("Spot", "10")
       3 => tab.press_in("Spot", "right")
       4 => tab.click("Edge rays")
@@ -115,16 +104,16 @@ test "nothing that leaves the pieces alone changes the saved ones, however stale
 }
 
 test "the spot is saved too, even if it's all that she has changed" {
-  tab = open_own_set()
-  press_strip(tab, -250.0)
+  tab = open_passage(:free)
+  press_strip(tab, -250)
   expect after_reload(tab)[0] == "33 cm left, 33 cm up"
-  expect tab.attribute("Spot", "aria-valuetext") == "25 cm left"
+  expect spot_of(tab) == "25 cm left"
 }
 
 test "Reset and New setup start her set afresh, even from a second tab that has moved no piece" {
-  (first, second) = (open_own_set(), open_own_set())
+  (first, second) = (open_passage(:free), open_passage(:free))
   push(first, "Camera", "up", 2)
-  press_strip(second, -250.0)
+  press_strip(second, -250)
   (button, camera) =
     each(("Reset", "25 cm right, 49 cm up"), ("New setup", "43 cm right, 40 cm up"))
   second.click(button)
@@ -134,15 +123,14 @@ test "Reset and New setup start her set afresh, even from a second tab that has 
 }
 
 test "with no room to save, choosing a spot keeps the pieces that she has moved" {
-  tab = open_tab("/")
   passage = each(Lesson.free, Lesson.shoot)
-  turn_to(tab, passage)
+  tab = open_passage(passage)
   push(tab, "Window", "left", 1)
   tab.set_storage_full(true)
   push(tab, "Window", "left", 1)
   moved = place(tab, "Window")
-  press_strip(tab, -250.0)
+  press_strip(tab, -250)
   turn_to(tab, :spot)
   turn_to(tab, passage)
-  expect place(tab, "Window") == moved and tab.attribute("Spot", "aria-valuetext") == "25 cm left"
+  expect place(tab, "Window") == moved and spot_of(tab) == "25 cm left"
 }

@@ -1,11 +1,10 @@
-import test_tabs { open_blank_tab, open_tab }
-import ../steps { shown, turn_to }
+import test_tabs { css, open_blank_tab }
+import ../steps { open_passage, shown, status, turn_to }
 
 with test_tabs
 
 test "a finished task stays ticked after a reset and a reload, and no other is" {
-  tab = open_tab("/")
-  turn_to(tab, :size)
+  tab = open_passage(:size)
   tab.type("Size of the light", "400")
   tab.click("Reset")
   tab.type("Size of the light", "400")
@@ -18,5 +17,5 @@ test "saved progress that can't be read counts as none" {
   tab = open_blank_tab()
   tab.store(:local, "finished-passages", "nonsense")
   tab.visit("/")
-  expect shown(tab, ".finished, .task h3") == "Try it"
+  expect status(tab) == "Try it" and tab.count(css(".finished")) == 0
 }

@@ -1,5 +1,7 @@
 import test_tabs { BrowserTab, css, open_tab }
-import ../steps { drag, place, shown, turn_to }
+import ../steps {
+  choose_spot, drag, drag_spot, open_passage, place, press_strip, shown, turn_to, verdict,
+}
 
 with test_tabs
 
@@ -15,10 +17,10 @@ test "the tally follows the spot out of the shadow" {
   tab = light_from_overhead()
 
   // The line from x = 150 past the rim at (130, 110) reaches the light at x = 70.
-  drag(tab, (320, -20), (150, -20))
+  choose_spot(tab, 150)
   expect shown(tab, "#shading, #tally") == "Soft edge | 5 visible + 19 blocked = 24"
   expect tab.count(css(".pips .stopped")) == 19
-  drag(tab, (150, -20), (300, -20))
+  choose_spot(tab, 300)
   expect shown(tab, "#shading, #tally") == "Full light | 24 visible + 0 blocked = 24"
 }
 
@@ -40,9 +42,9 @@ test "a smaller light trades soft edge for full shadow" {
 test "the strip shows each spot's brightness under it" {
   tab = light_from_overhead()
   tab.type("Size of the light", "40")
-  tab.point_at(css("#strip"), 330.0, 30.0)
-  tab.pointer_down()
-  tab.pointer_up()
+  press_strip(tab, 330)
+
+  // The spot stays there once she has let go.
   tab.point_at(css("#strip"), 0.0, 30.0)
 
   // The path is 550 long against the meter's 350, and both of its cosines are 0.8.
@@ -53,13 +55,14 @@ test "the strip shows each spot's brightness under it" {
 }
 
 test "a low lamp doesn't shine under a black card that stands on the table" {
-  tab = open_tab("/")
-  turn_to(tab, :free)
+  tab = open_passage(:free)
   tab.click("New setup")
   tab.click("New setup")
   tab.type("Size of the light", "40")
   drag(tab, (-350, 265), (-510, 35))
-  drag(tab, (200, -20), (-205, -20))
+
+  // A press at the card's foot would take hold of its handle.
+  drag_spot(tab, 200, -205)
   expect place(tab, "Lamp") == "50 cm left, 3 cm up"
   for length in ["240", "400", "395", "390"] {
     tab.type("Black card's length", length)
@@ -70,13 +73,12 @@ test "a low lamp doesn't shine under a black card that stands on the table" {
 
 test "a spot behind the light is called that, and not a shadow" {
   tab = open_tab("/")
-  drag(tab, (320, -20), (-590, -20))
+  choose_spot(tab, -590)
   expect shown(tab, "#shading, #tally") == "Behind the light | 0 visible + 24 blocked = 24"
-  expect shown(tab, ".task h3, #feedback")
-    == "Try it | This spot is behind the light, which shines only forward."
-  drag(tab, (-590, -20), (-560, -20))
+  expect verdict(tab) == "Try it | This spot is behind the light, which shines only forward."
+  choose_spot(tab, -560)
   expect shown(tab, "#shading") == "Full light"
-  drag(tab, (-560, -20), (200, -20))
+  choose_spot(tab, 200)
   expect shown(tab, "#feedback, #shading")
     == "This spot sees none of the light, so it's in full shadow. | Full shadow"
 }
@@ -125,7 +127,7 @@ test "wherever the light is, a figure says \"or more\" just when its marks reach
 test "on a phone, a width and its \"or more\" fit on one line" {
   tab = open_tab("/")
   drag(tab, (-330, 330), (-500, 200))
-  drag(tab, (320, -20), (-590, -20))
+  choose_spot(tab, -590)
   expect shown(tab, "#shading, #soft-edge") == "Behind the light | 18.5 cm or more"
   tab.resize(360, 740)
   expect not tab.overflows_horizontally(css("html"))

@@ -1,18 +1,17 @@
-import test_tabs { BrowserTab, TestColor, css, open_tab, role }
+import test_tabs { BrowserTab, TestColor, css, role }
 import ../rules/geometry { Point }
 import ../rules/placing
 import ../rules/scene { Card, Light, Scene }
 import ../rules/sight { Beam, Sight }
 import ../rules/tracer { Tracer }
 import ../shoot/planning { checked, do_real_window, move_piece, open_brief, plan_lamp }
-import ../steps { drag, open_with, shown, turn_to }
+import ../steps { choose_spot, drag, open_passage, open_with, reply, shown, status }
 
 with test_tabs
 
 // Opens passage 8, with the camera straight overhead.
 fn from_overhead() -> BrowserTab {
-  tab = open_tab("/")
-  turn_to(tab, :free)
+  tab = open_passage(:free)
   drag(tab, (250, 490), (0, 590))
   tab
 }
@@ -62,7 +61,7 @@ test "case 7: a card's band covers just the soup that the checklist says is hidd
   set_time_limit(120s)
   tab = open_brief(:real_window)
   do_real_window(tab)
-  expect shown(tab, ".task > h3") == "Done" and checked(tab)[3] == "0 cm"
+  expect status(tab) == "Done" and checked(tab)[3] == "0 cm"
   for x in [-110.0, -85.0, 0.0] { expect not is_banded(tab, x, white_band) }
 
   // Now the camera's line over the card's top lands at 12.
@@ -84,8 +83,7 @@ test "outside the shoot too, and for the black card, a band leaves out what's be
 }
 
 test "the picture is dark until the lamp is switched on" {
-  tab = open_tab("/")
-  turn_to(tab, :lamp)
+  tab = open_passage(:lamp)
   expect color_at(tab, 200.0).r < 50
   tab.click("Switch it on")
   expect color_at(tab, 200.0).r > 150
@@ -155,7 +153,7 @@ test "it's dark where a card hides one part of the window, and the bowl hides th
 
   (set, x) = each((over_soup, -100), (over_table, 140))
   tab = open_with(set)
-  drag(tab, (-180, -20), (x, -20))
+  choose_spot(tab, x)
   expect shown(tab, "#tally") == "0 visible + 24 blocked = 24"
   expect color_at(tab, F64(x)).r < 70
 }
@@ -276,8 +274,7 @@ test "a light in front of the lens shows its dark back over the soup that it hid
 }
 
 test "a lamp that's switched off hides the soup too" {
-  tab = open_tab("/")
-  turn_to(tab, :lamp)
+  tab = open_passage(:lamp)
   tab.click("New setup")
   expect tab.is_visible(role(:img, "A bowl of soup in the dark"))
 
@@ -311,26 +308,24 @@ test "a lamp in front of nothing but the rim has no band, and one that hides sou
 
 test "passage 5 doesn't say that a lamp in front of the rim is in the way" {
   set_time_limit(120s)
-  tab = open_tab("/")
-  turn_to(tab, :lamp)
+  tab = open_passage(:lamp)
   for _ in 0..2 { tab.click("New setup") }
   drag(tab, (0, 560), (300, 140))
   expect light_band(tab, Point(520, 250), [0, 60, 80, 100, 115]) == []
   expect tab.name_of(css("#photo")) == "A bowl of soup in the dark"
   tab.click("Switch it on")
-  expect shown(tab, "#feedback")
+  expect reply(tab)
     == "Your guess missed. Move the lamp into the blue wedge that comes up off the soup."
 }
 
 test "passage 4 says that the window is in the way only once it hides soup that was in view" {
   set_time_limit(120s)
-  tab = open_tab("/")
-  turn_to(tab, :shine)
+  tab = open_passage(:shine)
   xs = [-115, -110, -105, -100]
   drag(tab, (120, 560), (-470, 600))
   expect light_band(tab, Point(-470, 600), xs) == []
-  expect shown(tab, "#feedback") == "No trace reaches the window, so the soup looks matte."
+  expect reply(tab) == "No trace reaches the window, so the soup looks matte."
   drag(tab, (-470, 600), (-500, 600))
   expect light_band(tab, Point(-500, 600), xs) == [-105, -100]
-  expect shown(tab, "#feedback") == "The window is between the camera and the soup."
+  expect reply(tab) == "The window is between the camera and the soup."
 }

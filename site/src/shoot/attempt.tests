@@ -1,10 +1,8 @@
 import test_tabs { BrowserTab, css, open_blank_tab }
 import ../lessons/lesson { Lesson }
 import ../rules/scene { Light }
-import ../steps { drag, place, push, shown, turn_to }
-import ./planning {
-  checked, do_noon_sun, move_piece, open_brief, plan_card, plan_lamp, sheet_of, verdict,
-}
+import ../steps { choose_spot, drag, place, push, shown, turn_to, verdict }
+import ./planning { checked, do_noon_sun, move_piece, open_brief, plan_card, plan_lamp, sheet_of }
 
 with test_tabs
 
@@ -37,7 +35,7 @@ test "rereading, resetting another passage or reloading loses no part of the sho
   plan_card(tab, :black, (200, 300))
   tab.click("Use the black card")
   drag(tab, (-400, 120), (-350, 120))
-  drag(tab, (200, -20), (-555, -20))
+  choose_spot(tab, -555)
   left = all_shown(tab)
   for passage in Lesson.all.filter(it => it != :shoot) {
     turn_to(tab, passage)
@@ -56,7 +54,7 @@ test "rereading, resetting another passage or reloading loses no part of the sho
 test "two tabs share one shoot, so neither undoes the other's move" {
   (first, second) = (open_brief(:noon_sun), open_brief(:noon_sun))
   do_noon_sun(first)
-  drag(second, (160, -20), (-300, -20))
+  choose_spot(second, -300)
   plan_card(second, :black, (500, 120))
   for tab in [first, second] {
     expect verdict(tab) == "Done | Done in 1 move. Ours took 1."

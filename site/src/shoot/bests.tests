@@ -1,8 +1,6 @@
 import test_tabs { BrowserTab, open_blank_tab }
-import ../steps { shown, turn_to }
-import ./planning {
-  do_noon_sun, do_real_window, move_piece, open_brief, plan_card, plan_lamp, verdict,
-}
+import ../steps { shown, turn_to, verdict }
+import ./planning { do_noon_sun, do_real_window, move_piece, open_brief, plan_card, plan_lamp }
 
 with test_tabs
 

@@ -1,9 +1,8 @@
 // The numbered cases are the ticket's.
 import test_tabs { css }
-import ../steps { drag, place, shown }
+import ../steps { drag, place, shown, verdict }
 import ./planning {
   checked, do_noon_sun, do_real_window, move_piece, open_brief, plan_card, plan_lamp, sheet_of,
-  verdict,
 }
 
 with test_tabs

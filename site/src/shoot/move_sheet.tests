@@ -1,5 +1,5 @@
 import test_tabs { BrowserTab, TestColor, css }
-import ../steps { drag, place, point, shown }
+import ../steps { choose_spot, drag, place, point, shown }
 import ./planning { open_brief, plan_card, plan_lamp, sheet_of }
 
 with test_tabs
@@ -77,7 +77,7 @@ test "a planned piece is an outline that she drags, and the real one stays" {
 
 test "the spot moves freely, and isn't on the sheet" {
   tab = open_brief(:soft_and_matte)
-  drag(tab, (200, -20), (-200, -20))
+  choose_spot(tab, -200)
   expect shown(tab, "#shading") == "Full light" and is_sheet_empty(tab)
 }
 

@@ -1,12 +1,11 @@
 // Steps that the shoot's page tests share.
-import test_tabs { BrowserTab, css, open_tab }
+import test_tabs { BrowserTab, css }
 import ../rules/scene { Shade }
-import ../steps { drag, shown, turn_to }
+import ../steps { drag, open_passage }
 import ./brief { Brief }
 
 pub fn open_brief(brief: Brief) -> BrowserTab {
-  tab = open_tab("/")
-  turn_to(tab, :shoot)
+  tab = open_passage(:shoot)
   for _ in 0..Int(brief) { tab.click("Next brief") }
   tab
 }
@@ -42,8 +41,6 @@ pub fn checked(tab: BrowserTab) -> List<Text> {
     "✗ {figures[i]}"
   })
 }
-
-pub fn verdict(tab: BrowserTab) -> Text { shown(tab, ".task > h3, #feedback") }
 
 pub fn do_noon_sun(tab: BrowserTab) {
   plan_lamp(tab, (-200, 350))

@@ -5,7 +5,7 @@ import ../rules/geometry { Point }
 import ../rules/scene { Card, Light, Scene }
 import ../rules/vector { Vector, rounded }
 import ../shoot/planning { do_real_window, open_brief, plan_card, plan_lamp }
-import ../steps { drag, open_with, shown, turn_to }
+import ../steps { choose_spot, drag, open_passage, open_with, shown, status, turn_to }
 
 with test_tabs
 
@@ -34,12 +34,6 @@ fn dots_of(tab: BrowserTab) -> List<Int> {
   attributes(tab, ".landing", "cx").map(it => rounded(number(it)))
 }
 
-fn open_passage(passage: Lesson) -> BrowserTab {
-  tab = open_tab("/")
-  turn_to(tab, passage)
-  tab
-}
-
 test "the switch is on when passage 2 or 3 opens and off in the rest, however she left it" {
   set_time_limit(120s)
   tab = open_tab("/")
@@ -61,7 +55,7 @@ test "cases 1 and 2: the rays land on either side of the soft edge, and follow o
 
   tab.type("Size of the light", "300")
   for step in 0..4 {
-    if step == 1 { drag(tab, (285, -20), (-200, -20)) }
+    if step == 1 { choose_spot(tab, -200) }
     if step == 2 { tab.click("Rays to the spot") }
     if step == 3 { tab.click("Traces from the camera") }
     expect rays_of(tab) == [(-406, 323, 407, 0), (-194, 517, 218, 0)] and dots_of(tab) == [407, 218]
@@ -174,7 +168,7 @@ test "the switch changes no figure, mark, picture, verdict or count of moves" {
   passage = each(Lesson.size, Lesson.shoot)
   tab = if passage == :shoot { open_brief(:real_window) } else { open_passage(passage) }
   if passage == :shoot { do_real_window(tab) } else { tab.type("Size of the light", "400") }
-  expect shown(tab, ".task > h3") == "Done"
+  expect status(tab) == "Done"
   before = all_else(tab)
   for _ in 0..2 {
     tab.click("Edge rays")

@@ -1,12 +1,11 @@
-import test_tabs { css, open_tab }
+import test_tabs { css }
 import ../rules/scene { Card, Light, Scene }
-import ../steps { drag, open_with, shown, turn_to }
+import ../steps { choose_spot, drag, open_passage, open_with, shown }
 
 with test_tabs
 
 test "glare is marked on just the spots whose traces end on the light" {
-  tab = open_tab("/")
-  turn_to(tab, :free)
+  tab = open_passage(:free)
   tab.click("Traces from the camera")
   drag(tab, (-330, 330), (0, 590))
   drag(tab, (270, 510), (20, 360))
@@ -24,8 +23,7 @@ test "glare is marked on just the spots whose traces end on the light" {
 }
 
 test "the wedge spreads out from the soup, and a card cuts short the traces that it catches" {
-  tab = open_tab("/")
-  turn_to(tab, :free)
+  tab = open_passage(:free)
   tab.click("Traces from the camera")
   drag(tab, (250, 490), (0, 590))
 
@@ -41,10 +39,9 @@ test "the wedge spreads out from the soup, and a card cuts short the traces that
 }
 
 test "no ray from the white card is drawn through the bowl" {
-  tab = open_tab("/")
-  turn_to(tab, :free)
+  tab = open_passage(:free)
   expect tab.count(css(`.fill-ray[points$=" 200.0,0.0"]`)) == 16
-  drag(tab, (200, -20), (-140, -20))
+  choose_spot(tab, -140)
   expect tab.count(css(".fill-ray")) == 0
 }
 
@@ -56,7 +53,7 @@ test "behind a black card, the beams stop and nothing is marked as lit or as gla
     black_card: Card { center: Point(0, 360), tilt: 90, length: 400 },
   })
 
-  drag(tab, (-180, -20), (0, -20))
+  choose_spot(tab, 0)
   expect tab.count(css(`.beam.stopped[points$=",360.0"]`)) == 24
   expect tab.count(css(`.beam[points="48.0,630.0 24.0,360.0"]`)) == 1
 

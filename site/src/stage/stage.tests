@@ -1,5 +1,5 @@
 import test_tabs { css, open_tab }
-import ../steps { drag, place, point }
+import ../steps { drag, drag_spot, place, point }
 
 with test_tabs
 
@@ -21,7 +21,7 @@ test "a piece moves as far as the pointer does, and stays when it's let go" {
 
 test "pressing the table moves the spot there" {
   tab = open_tab("/")
-  drag(tab, (200, -20), (-200, -20))
+  drag_spot(tab, 200, -200)
   expect tab.count(css(`.beam[points$=" -200.0,0.0"]`)) == 24
 }
 

@@ -1,5 +1,5 @@
 import test_tabs { BrowserTab, css, open_tab }
-import ../steps { drag, shown, turn_to }
+import ../steps { drag, open_passage, shown, turn_to }
 
 with test_tabs
 
@@ -27,8 +27,7 @@ test "the spot's percentage doesn't cover \"soup\"" {
 
 test "\"100%\" and \"50%\" can be read when a lamp is low at the left, wherever the spot is" {
   set_time_limit(120s)
-  tab = open_tab("/")
-  turn_to(tab, :size)
+  tab = open_passage(:size)
   var at = (-300, 420)
   for lamp in [(-560, 200), (-560, 100), (-580, 30)] {
     tab.resize(1440, 900)
