@@ -5,6 +5,7 @@ import ./rules/dragging { Grip }
 import ./rules/geometry { Point }
 import ./rules/scene { Scene }
 import ./shoot/planning { sheet_of }
+import ./snapshots { pieces_drawn, words_and_storage }
 import ./steps {
   open_phone, pixel_in, place, scroll_to, shown, slide, spot_of, status, swipe, tap_at, touch,
   turn_to, verdict,
@@ -76,11 +77,6 @@ test "case 6: on a phone on its side, the window drags, and the rest of the stag
   expect spot_of(tab) == "16 cm right"
 }
 
-// All that the page shows, and all that it has saved.
-fn everything(tab: BrowserTab) -> List<Text> {
-  [tab.screen()] + tab.stored_keys(:local).map(key => "{key}: {tab.stored(:local, key) else ""}")
-}
-
 // A thumb seldom goes straight. These are its corners, in pixels right and down from its start.
 const swipes: List<List<(F64, F64)>> = [
   [(0.0, 80.0)],
@@ -91,21 +87,21 @@ const swipes: List<List<(F64, F64)>> = [
 
 // Checks at each corner too, since a task that was done for a moment would be ticked for good.
 fn expect_only_scrolls(tab: BrowserTab, selector: Str, x: F64, y: F64) {
-  (target, before) = (css(selector), everything(tab))
+  (target, before) = (css(selector), words_and_storage(tab))
   pixel = pixel_in(tab, target)
   for corners in swipes {
     scroll_to(tab, selector, top: 150.0)
     top = tab.bounding_box(target).y
     tab.finger_down(target, x, y)
-    expect everything(tab) == before
+    expect words_and_storage(tab) == before
     for (right, down) in corners {
       tab.finger_move(target, x + right * pixel, y + down * pixel)
-      expect everything(tab) == before
+      expect words_and_storage(tab) == before
     }
 
     tab.finger_up()
     expect tab.bounding_box(target).y != top
-    expect everything(tab) == before
+    expect words_and_storage(tab) == before
   }
 }
 
@@ -172,9 +168,9 @@ test "on the stage, what she can move drags and never scrolls, and all else only
     (x, y) = (F64(at.x), -F64(at.y))
     for down in [50.0, -50.0] {
       scroll_to(tab, "#stage", top: 100.0)
-      before = (everything(tab), pieces_drawn(tab))
+      before = (words_and_storage(tab), pieces_drawn(tab))
       scrolled = swipe(tab, css("#stage"), x, y, down)
-      has_changed = (everything(tab), pieces_drawn(tab)) != before
+      has_changed = (words_and_storage(tab), pieces_drawn(tab)) != before
       can_move = lesson.allows(passage, grip)
       is_on_table = grip is :body(:card(_)) and down > 0.0
       expect (scrolled == 0.0) == can_move and has_changed == (can_move and not is_on_table)
@@ -187,13 +183,6 @@ test "on the stage, what she can move drags and never scrolls, and all else only
     expect_only_scrolls(tab, "#stage", 360.0, -350.0)
     expect_only_scrolls(tab, "#stage", 360.0, 20.0)
   }
-}
-
-fn pieces_drawn(tab: BrowserTab) -> Text {
-  stage = tab.bounding_box(css("#stage"))
-  tab.bounding_boxes(css(".housing, .lens, .board"))
-    .map(box => "{box.x.round()} {(box.y - stage.y).round()} {box.height.round()}")
-    .join(", ")
 }
 
 test "a tap or a sideways slide on the stage chooses the spot" {
@@ -241,13 +230,13 @@ test "a finger that lands on a moving page isn't a tap" {
     (css(".slider:last-child input"), 165.0, 12.0),
   ] {
     scroll_to(tab, "#stage", top: 200.0)
-    before = everything(tab)
+    before = words_and_storage(tab)
     tab.finger_down(css("#photo"), 100.0, 50.0, finger: 2)
     tab.finger_move(css("#photo"), 100.0, 10.0, finger: 2)
     tap_at(tab, target, x, y)
     tab.finger_up(finger: 2)
-    expect everything(tab) == before
+    expect words_and_storage(tab) == before
     tap_at(tab, target, x, y)
-    expect everything(tab) != before
+    expect words_and_storage(tab) != before
   }
 }

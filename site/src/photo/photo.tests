@@ -48,38 +48,45 @@ test "a card in front of the lens covers the part of the soup that it hides" {
   expect color_at(tab, 119.0).b == 207
 }
 
-// The camera of "The real window" is at (-460, 360), and the rim hides the soup left of x = -96.
-fn is_banded(tab: BrowserTab, x: F64, band: (Int, Int, Int)) -> Bool {
-  color = color_at(tab, -30.2 - 0.506 * x)
-  (Int(color.r), Int(color.g), Int(color.b)) == band
-}
-
 const white_band = (217, 214, 207)
 const black_band = (12, 12, 12)
+const light_band = (23, 19, 15)
+
+fn is_band(color: TestColor, band: (Int, Int, Int)) -> Bool { (color.r, color.g, color.b) == band }
+
+// Which of these spots of soup the picture shows a band in place of. The soup is 35 mm above the
+// middle of the bowl, and is squashed by the camera's angle.
+fn under_band(tab: BrowserTab, band: (Int, Int, Int), camera: Point, xs: [Int]) -> List<Int> {
+  toward = Vector.between(bowl.middle, camera).with_length(1.0)
+  side = if camera.x < 0 { -1.0 } else { 1.0 }
+  xs.filter(x => is_band(color_at(tab, side * toward.y * F64(x) - 35.0 * toward.x.abs()), band))
+}
+
+// This is the camera of "The real window". From here the rim hides the soup left of x = -96.
+const low_camera = Point(-460, 360)
 
 test "case 7: a card's band covers just the soup that the checklist says is hidden" {
   set_time_limit(120s)
   tab = open_brief(:real_window)
   do_real_window(tab)
   expect status(tab) == "Done" and checked(tab)[3] == "0 cm"
-  for x in [-110.0, -85.0, 0.0] { expect not is_banded(tab, x, white_band) }
+  expect under_band(tab, white_band, low_camera, [-110, -85, 0]) == []
 
   // Now the camera's line over the card's top lands at 12.
   move_piece(tab, (-300, 120), (-250, 120))
   expect checked(tab)[3] == "✗ 11 cm (was 0 cm)"
-  for x in [-85.0, 0.0] { expect is_banded(tab, x, white_band) }
-  for x in [-110.0, 25.0] { expect not is_banded(tab, x, white_band) }
+  expect under_band(tab, white_band, low_camera, [-110, -85, 0, 25]) == [-85, 0]
 }
 
 test "outside the shoot too, and for the black card, a band leaves out what's behind the rim" {
   set_time_limit(120s)
   tab = open_with(Scene {
     light: Light { center: Point(300, 400), size: 440 },
-    camera: Point(-460, 360),
+    camera: low_camera,
     black_card: Card { center: Point(-250, 120), length: 240 },
   })
 
-  expect is_banded(tab, -85.0, black_band) and not is_banded(tab, -110.0, black_band)
+  expect under_band(tab, black_band, low_camera, [-110, -85]) == [-85]
 }
 
 test "the picture is dark until the lamp is switched on" {
@@ -253,8 +260,6 @@ test "a card's full shadow on the rim is as wide as the tracer says, wherever it
   }
 }
 
-fn is_back_of_light(color: TestColor) -> Bool { (color.r, color.g, color.b) == (23, 19, 15) }
-
 test "a light in front of the lens shows its dark back over the soup that it hides" {
   set_time_limit(120s)
   tab = open_with(Scene {
@@ -263,12 +268,12 @@ test "a light in front of the lens shows its dark back over the soup that it hid
   })
 
   // The soup goes on a little past its last spots, which are at 115.
-  for x in [-119.0, -60.0, 0.0, 119.0] { expect is_back_of_light(color_at(tab, x)) }
+  for x in [-119.0, -60.0, 0.0, 119.0] { expect is_band(color_at(tab, x), light_band) }
   expect tab.is_visible(role(:img, "The window is between the camera and the soup."))
 
   // Now it hides the spots from -75 to 75.
   tab.type("Size of the light", "60")
-  for x in [-75.0, 75.0] { expect is_back_of_light(color_at(tab, x)) }
+  for x in [-75.0, 75.0] { expect is_band(color_at(tab, x), light_band) }
   for x in [-81.0, 81.0] { expect color_at(tab, x).r > 140 }
   expect tab.is_visible(role(:img, "The lamp is between the camera and the soup."))
 }
@@ -279,18 +284,10 @@ test "a lamp that's switched off hides the soup too" {
   expect tab.is_visible(role(:img, "A bowl of soup in the dark"))
 
   // This camera is on the left, so the soup's right is at the top of its picture.
-  expect not is_back_of_light(color_at(tab, -65.0))
+  expect not is_band(color_at(tab, -65.0), light_band)
   drag(tab, (-480, 280), (-60, 400))
   expect tab.is_visible(role(:img, "The lamp is between the camera and the soup."))
-  expect is_back_of_light(color_at(tab, -65.0)) and not is_back_of_light(color_at(tab, 65.0))
-}
-
-// Which of these spots of soup the picture shows the light's back in place of. The soup is 35 mm
-// above the middle of the bowl, and is squashed by the camera's angle.
-fn light_band(tab: BrowserTab, camera: Point, xs: [Int]) -> List<Int> {
-  toward = Vector.between(bowl.middle, camera).with_length(1.0)
-  side = if camera.x < 0 { -1.0 } else { 1.0 }
-  xs.filter(x => is_back_of_light(color_at(tab, side * toward.y * F64(x) - 35.0 * toward.x.abs())))
+  expect is_band(color_at(tab, -65.0), light_band) and not is_band(color_at(tab, 65.0), light_band)
 }
 
 test "a lamp in front of nothing but the rim has no band, and one that hides soup covers just that" {
@@ -299,10 +296,12 @@ test "a lamp in front of nothing but the rim has no band, and one that hides sou
   (camera, xs) = (Point(380, 440), [50, 55, 80, 105, 110, 115])
   plan_lamp(tab, (290, 280))
   tab.click("Move the stands")
-  expect checked(tab)[3] == "0 cm" and light_band(tab, camera, xs) == []
+  expect checked(tab)[3] == "0 cm"
+  expect under_band(tab, light_band, camera, xs) == []
   expect tab.name_of(css("#photo")) == "A bowl of soup with no shine"
   move_piece(tab, (290, 280), (280, 290))
-  expect checked(tab)[3] == "✗ 5.5 cm (was 0 cm)" and light_band(tab, camera, xs) == [55, 80, 105]
+  expect checked(tab)[3] == "✗ 5.5 cm (was 0 cm)"
+  expect under_band(tab, light_band, camera, xs) == [55, 80, 105]
   expect tab.name_of(css("#photo")) == "The lamp is between the camera and the soup."
 }
 
@@ -311,7 +310,7 @@ test "passage 5 doesn't say that a lamp in front of the rim is in the way" {
   tab = open_passage(:lamp)
   for _ in 0..2 { tab.click("New setup") }
   drag(tab, (0, 560), (300, 140))
-  expect light_band(tab, Point(520, 250), [0, 60, 80, 100, 115]) == []
+  expect under_band(tab, light_band, Point(520, 250), [0, 60, 80, 100, 115]) == []
   expect tab.name_of(css("#photo")) == "A bowl of soup in the dark"
   tab.click("Switch it on")
   expect reply(tab)
@@ -323,9 +322,9 @@ test "passage 4 says that the window is in the way only once it hides soup that 
   tab = open_passage(:shine)
   xs = [-115, -110, -105, -100]
   drag(tab, (120, 560), (-470, 600))
-  expect light_band(tab, Point(-470, 600), xs) == []
+  expect under_band(tab, light_band, Point(-470, 600), xs) == []
   expect reply(tab) == "No trace reaches the window, so the soup looks matte."
   drag(tab, (-470, 600), (-500, 600))
-  expect light_band(tab, Point(-500, 600), xs) == [-105, -100]
+  expect under_band(tab, light_band, Point(-500, 600), xs) == [-105, -100]
   expect reply(tab) == "The window is between the camera and the soup."
 }

@@ -1,4 +1,4 @@
-import test_tabs { BrowserTab, css, open_blank_tab }
+import test_tabs { css, open_blank_tab }
 import ../lessons/lesson { Lesson }
 import ../rules/scene { Light }
 import ../steps { choose_spot, drag, place, push, shown, turn_to, verdict }
@@ -23,10 +23,6 @@ test "case 8: her plan and her own set are kept apart, and both outlast a reload
   expect place(tab, "White card") == "38 cm right, 12 cm up"
 }
 
-fn all_shown(tab: BrowserTab) -> List<Text> {
-  tab.texts(css(".task, #sheet, .slider, .instruments")) + [tab.name_of(css(".standing"))]
-}
-
 test "rereading, resetting another passage or reloading loses no part of the shoot" {
   set_time_limit(120s)
   tab = open_brief(:soft_and_matte)
@@ -36,17 +32,17 @@ test "rereading, resetting another passage or reloading loses no part of the sho
   tab.click("Use the black card")
   drag(tab, (-400, 120), (-350, 120))
   choose_spot(tab, -555)
-  left = all_shown(tab)
+  left = tab.screen()
   for passage in Lesson.all.filter(it => it != :shoot) {
     turn_to(tab, passage)
     tab.click("Reset")
     turn_to(tab, :shoot)
-    expect all_shown(tab) == left
+    expect tab.screen() == left
   }
 
   tab.reload()
   turn_to(tab, :shoot)
-  expect all_shown(tab) == left and checked(tab)[3] == "✗ 9% (was 0%)"
+  expect tab.screen() == left and checked(tab)[3] == "✗ 9% (was 0%)"
   tab.click("Use the black card")
   expect place(tab, "Black card") == "20 cm right, 30 cm up"
 }

@@ -1,4 +1,5 @@
-import test_tabs { BrowserTab, TestColor, css }
+import test_tabs { BrowserTab, css }
+import ../snapshots { light_described, light_drawn }
 import ../steps { choose_spot, drag, place, point, shown }
 import ./planning { open_brief, plan_card, plan_lamp, sheet_of }
 
@@ -11,55 +12,29 @@ fn is_sheet_empty(tab: BrowserTab) -> Bool {
   is_empty
 }
 
-// All that the page draws or says about the light.
-fn light_shown(tab: BrowserTab) -> List<Text> {
-  var found = tab.texts(css(".task > h3, #checklist, #feedback, .instruments, #strip"))
-  for (selector, name) in [
-    (".beam", "points"), (".fill-ray", "points"), (".sightline", "points"), (".wedge", "d"),
-    (".glare-marks rect", "x"), (".mark-shadow", "d"), (".mark-soft-edge", "d"),
-    (".area-direct", "points"), (".area-fill", "points"), ("#photo", "aria-label"),
-  ] {
-    found.push("{tab.count(css(selector))} of {selector}")
-    first = css("{selector}:nth-child(1 of {selector})")
-    if tab.count(first) > 0 {
-      found.push(tab.attribute(first, name) else panic("it's drawn"))
-    }
-  }
-
-  for canvas in [css("#direct-glow"), css("#fill-glow"), css("#photo")] {
-    box = tab.bounding_box(canvas)
-    for (across, down) in [(0.2, 0.8), (0.5, 0.35), (0.5, 0.75), (0.7, 0.8)] {
-      TestColor { r, g, b, a } = tab.color_at(canvas, box.width * across, box.height * down)
-      found.push("{r} {g} {b} {a}")
-    }
-  }
-
-  found
-}
-
 test "a plan gives nothing away, until she moves the stands" {
   set_time_limit(120s)
   tab = open_brief(:noon_sun)
   tab.click("Traces from the camera")
-  opening = light_shown(tab)
+  opening = (light_described(tab), light_drawn(tab))
   expect is_sheet_empty(tab)
   plan_lamp(tab, (-200, 350))
   expect sheet_of(tab) == ["Lamp: 20 cm left, 35 cm up, 6 cm across"]
-  expect light_shown(tab) == opening
+  expect (light_described(tab), light_drawn(tab)) == opening
 
   // These cards would fill the shadow and hide the soup.
   plan_card(tab, :white, (300, 120))
   plan_card(tab, :black, (200, 260))
-  expect light_shown(tab) == opening
+  expect (light_described(tab), light_drawn(tab)) == opening
   tab.click("Move the stands")
-  moved = light_shown(tab)
+  moved = (light_described(tab), light_drawn(tab))
   expect is_sheet_empty(tab) and moved != opening
 
   // Nor does taking them away, or putting the light in the shot.
   tab.click("Use the white card")
   tab.click("Use the black card")
   drag(tab, (-200, 350), (300, 360))
-  expect sheet_of(tab).size == 3 and light_shown(tab) == moved
+  expect sheet_of(tab).size == 3 and (light_described(tab), light_drawn(tab)) == moved
 }
 
 test "a planned piece is an outline that she drags, and the real one stays" {

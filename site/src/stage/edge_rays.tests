@@ -5,6 +5,7 @@ import ../rules/geometry { Point }
 import ../rules/scene { Card, Light, Scene }
 import ../rules/vector { Vector, rounded }
 import ../shoot/planning { do_real_window, open_brief, plan_card, plan_lamp }
+import ../snapshots { light_drawn }
 import ../steps { choose_spot, drag, open_passage, open_with, shown, status, turn_to }
 
 with test_tabs
@@ -140,27 +141,8 @@ test "in the shoot, the rays are of the standing set" {
   expect rays_of(tab).map(it => it.2) == [170, 170] and dots_of(tab) == []
 }
 
-// All that the page says, with the other rays, the marks and some of the picture.
-fn all_else(tab: BrowserTab) -> List<Text> {
-  var found = tab.texts(css(".recipe, .instruments, #strip, .sheet, .controls"))
-  for (selector, name) in [
-    (".mark-shadow", "d"), (".mark-soft-edge", "d"), (".area-direct", "points"),
-    ("#photo", "aria-label"),
-  ] {
-    found.append(attributes(tab, selector, name))
-  }
-
-  for selector in [".beam", ".sightline", ".glare-marks rect"] {
-    found.push("{tab.count(css(selector))}")
-  }
-
-  size = tab.bounding_box(css("#photo")).width
-  for down in [0.2, 0.4, 0.8] {
-    color = tab.color_at(css("#photo"), size / 2.0, size * down)
-    found.push("{color.r} {color.g} {color.b}")
-  }
-
-  found
+fn words_but_for_switch(tab: BrowserTab) -> Text {
+  tab.screen().replace("[Edge rays, on]", "[Edge rays]")
 }
 
 test "the switch changes no figure, mark, picture, verdict or count of moves" {
@@ -169,10 +151,10 @@ test "the switch changes no figure, mark, picture, verdict or count of moves" {
   tab = if passage == :shoot { open_brief(:real_window) } else { open_passage(passage) }
   if passage == :shoot { do_real_window(tab) } else { tab.type("Size of the light", "400") }
   expect status(tab) == "Done"
-  before = all_else(tab)
+  before = (words_but_for_switch(tab), light_drawn(tab))
   for _ in 0..2 {
     tab.click("Edge rays")
-    expect all_else(tab) == before
+    expect (words_but_for_switch(tab), light_drawn(tab)) == before
   }
 }
 
