@@ -20,7 +20,7 @@ const sliders: List<Text> = [
   "White card's length",
 ]
 
-test "case 3: a swipe from a slider only scrolls, but a slide or a tap sets it" {
+test "a swipe from a slider only scrolls, but a slide or a tap sets it" {
   set_time_limit(120s)
   tab = open_phone(:free)
   for slider in sliders {
@@ -45,7 +45,7 @@ test "case 3: a swipe from a slider only scrolls, but a slide or a tap sets it" 
   expect tab.attribute(size, "aria-valuetext") == "4 cm" and tab.value(size) == "40"
 }
 
-test "case 4: a swipe from the strip neither does passage 1's task nor undoes it" {
+test "a swipe from the strip neither does passage 1's task nor undoes it" {
   set_time_limit(120s)
   tab = open_phone(:spot)
   strip = css("#strip")
@@ -59,7 +59,7 @@ test "case 4: a swipe from the strip neither does passage 1's task nor undoes it
   expect status(tab) == "Done" and tab.count(css(".finished")) == 1
 }
 
-test "case 6: on a phone on its side, the window drags, and the rest of the stage scrolls" {
+test "on a phone on its side, the window drags, and the rest of the stage scrolls" {
   set_time_limit(120s)
   tab = open_phone(:shoot, width: 667, height: 375)
   stage = css("#stage")

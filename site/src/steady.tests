@@ -8,7 +8,7 @@ import ./steps {
 
 with test_tabs
 
-test "case 1: a black card that's wiggled stays at its height, and the task stays done" {
+test "a black card that's wiggled stays at its height, and the task stays done" {
   set_time_limit(120s)
   tab = open_phone(:black_card)
   scroll_to(tab, ".task", top: 100.0)
@@ -28,7 +28,7 @@ test "case 1: a black card that's wiggled stays at its height, and the task stay
   expect verdict(tab).starts_with("Done | The glare is gone, and the soup still reads 52%.")
 }
 
-test "case 2: a camera that's dragged level stays level" {
+test "a camera that's dragged level stays level" {
   set_time_limit(120s)
   tab = open_phone(:shine, width: 360, height: 740)
   scroll_to(tab, ".task", top: 100.0)

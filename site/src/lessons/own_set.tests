@@ -56,7 +56,7 @@ fn after_reload(tab: BrowserTab) -> List<Text> {
   ["Window", "Camera", "White card"].map(piece => place(tab, piece))
 }
 
-test "case 5: choosing a spot in a second tab keeps her set, but moving a piece there is saved" {
+test "choosing a spot in a second tab keeps her set, but moving a piece there is saved" {
   set_time_limit(120s)
   (first, second) = (open_passage(:free), open_passage(:free))
   drag(first, (-330, 330), (-400, 450))

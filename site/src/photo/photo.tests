@@ -65,7 +65,7 @@ fn under_band(tab: BrowserTab, band: (Int, Int, Int), camera: Point, xs: [Int]) 
 // This is the camera of "The real window". From here the rim hides the soup left of x = -96.
 const low_camera = Point(-460, 360)
 
-test "case 7: a card's band covers just the soup that the checklist says is hidden" {
+test "a card's band covers just the soup that the checklist says is hidden" {
   set_time_limit(120s)
   tab = open_brief(:real_window)
   do_real_window(tab)

@@ -6,7 +6,7 @@ import ./planning { checked, do_noon_sun, move_piece, open_brief, plan_card, pla
 
 with test_tabs
 
-test "case 8: her plan and her own set are kept apart, and both outlast a reload" {
+test "her plan and her own set are kept apart, and both outlast a reload" {
   tab = open_brief(:noon_sun)
   plan_lamp(tab, (-200, 350))
   turn_to(tab, :free)

@@ -7,7 +7,7 @@ with test_tabs
 fn bests(tab: BrowserTab) -> Text { shown(tab, ".bests dd") }
 fn ticked(tab: BrowserTab) -> Text { shown(tab, ".finished + span") }
 
-// This is case 3 of the ticket.
+// The first two moves miss the brief, and the third meets it.
 fn do_noon_sun_slowly(tab: BrowserTab) {
   plan_lamp(tab, (-500, 200))
   tab.click("Move the stands")

@@ -1,4 +1,3 @@
-// The numbered cases are the ticket's.
 import test_tabs { css }
 import ../steps { drag, place, shown, verdict }
 import ./planning {
@@ -29,7 +28,7 @@ test "each brief names its marks" {
   }
 }
 
-test "cases 1 and 2: a planned lamp changes no figure, and moving it meets \"Noon sun\"" {
+test "a planned lamp changes no figure, and moving it meets \"Noon sun\"" {
   tab = open_brief(:noon_sun)
   for is_planned in [false, true] {
     if is_planned { plan_lamp(tab, (-200, 350)) }
@@ -49,7 +48,7 @@ test "cases 1 and 2: a planned lamp changes no figure, and moving it meets \"Noo
   expect verdict(tab) == "Done | Done in 1 move. Ours took 1."
 }
 
-test "case 3: an edge that's cut short isn't crisp, and 69% isn't 70%" {
+test "an edge that's cut short isn't crisp, and 69% isn't 70%" {
   tab = open_brief(:noon_sun)
   do_noon_sun(tab)
   tab.click("Reset")
@@ -65,7 +64,7 @@ test "case 3: an edge that's cut short isn't crisp, and 69% isn't 70%" {
   expect verdict(tab) == "Done | Done in 3 moves. Ours took 1."
 }
 
-test "case 4: the edge is the bowl's own, and the shadow needs the card nearer" {
+test "the edge is the bowl's own, and the shadow needs the card nearer" {
   tab = open_brief(:soft_and_matte)
   expect checked(tab) == ["35 cm or more", "✗ 10 cm", "55%", "✗ 0%", "0 cm"]
   plan_card(tab, :white, (-400, 120))
@@ -84,7 +83,7 @@ test "case 4: the edge is the bowl's own, and the shadow needs the card nearer" 
   expect verdict(tab) == "Done | Done in 3 moves. Ours took 2."
 }
 
-test "case 5: no shadow isn't a filled one, and hiding the soup isn't a way to lose the glare" {
+test "no shadow isn't a filled one, and hiding the soup isn't a way to lose the glare" {
   tab = open_brief(:soft_and_matte)
   move_piece(tab, (-330, 330), (0, 500))
   expect checked(tab)[3] == "✗ No shadow (was 0%)"
@@ -92,7 +91,7 @@ test "case 5: no shadow isn't a filled one, and hiding the soup isn't a way to l
   expect checked(tab)[1].starts_with("0 cm") and checked(tab)[4] == "✗ 23.5 cm (was 0 cm)"
 }
 
-test "cases 6 and 7: a brief can be undone, and a plan that comes to nothing is free" {
+test "a later move can spoil a brief that was met, and a plan that comes to nothing is free" {
   tab = open_brief(:real_window)
   expect checked(tab) == ["✗ 18 cm", "69%", "✗ 0%", "0 cm"]
   do_real_window(tab)

@@ -1,4 +1,3 @@
-// The numbered cases are the ticket's.
 import test_tabs { BrowserTab, css, open_tab }
 import ../lessons/lesson { Lesson }
 import ../rules/geometry { Point }
@@ -46,7 +45,7 @@ test "the switch is on when passage 2 or 3 opens and off in the rest, however sh
   }
 }
 
-test "cases 1 and 2: the rays land on either side of the soft edge, and follow only the light" {
+test "the rays land on either side of the soft edge, and follow only the light" {
   set_time_limit(120s)
   tab = open_passage(:size)
   expect shown(tab, "[role=tabpanel] em.direct") == "edge rays"
@@ -67,7 +66,7 @@ test "cases 1 and 2: the rays land on either side of the soft edge, and follow o
   expect rays_of(tab) == [] and dots_of(tab) == [] and shown(tab, "#soft-edge") == "19 cm"
 }
 
-test "case 3: the rays close up as the window is pulled back" {
+test "the rays close up as the window is pulled back" {
   tab = open_passage(:distance)
   expect dots_of(tab) == [488, 223]
   tab.click("Harder")
@@ -75,7 +74,7 @@ test "case 3: the rays close up as the window is pulled back" {
   expect dots_of(tab) == [320, 224]
 }
 
-test "case 4: a ray that would land past the table's end runs off the stage" {
+test "a ray that would land past the table's end runs off the stage" {
   tab = open_tab("/")
   expect rays_of(tab) == [] and dots_of(tab) == []
   tab.click("Edge rays")
@@ -83,7 +82,7 @@ test "case 4: a ray that would land past the table's end runs off the stage" {
   expect far > 620 and dots_of(tab) == [253]
 }
 
-test "cases 5 and 6: each ray takes the corner that's on the far side from its own point" {
+test "each ray takes the corner that's on the far side from its own point" {
   tab = open_passage(:free)
   tab.click("New setup")
   tab.click("Edge rays")
