@@ -220,6 +220,18 @@ test "while she holds a piece, her other hand doesn't scroll the page or take th
   expect place(tab, "Lamp") == "33 cm left, 53 cm up"
 }
 
+test "while she holds a piece, her other hand can tap the strip to choose the spot" {
+  tab = open_phone(:spot, width: 768, height: 1024)
+  touch(tab, (-330, 330))
+  slide(tab, (-230, 430))
+  tab.finger_down(css("#strip"), -200.0, -100.0, finger: 2)
+  tab.finger_up(finger: 2)
+  expect spot_of(tab) == "20 cm left"
+  slide(tab, (-130, 430))
+  tab.finger_up()
+  expect place(tab, "Window") == "13 cm left, 43 cm up" and spot_of(tab) == "20 cm left"
+}
+
 // A page doesn't coast in a test, so here another finger is still scrolling it.
 test "a finger that lands on a moving page isn't a tap" {
   set_time_limit(120s)

@@ -25,6 +25,15 @@ test "the window stays put until she has answered, and then shows whether she wa
   }
 }
 
+test "an answer of \"The same\" is put right, and the task is still done" with test_tabs {
+  tab = open_passage(:distance)
+  tab.click("The same")
+  drag(tab, (-190, 310), (-380, 530))
+  expect status(tab) == "Done"
+  expect reply(tab)
+    == "In fact it's harder. The soft edge went from 27.5 cm to 10 cm. From further away, the same window looks smaller."
+}
+
 test "nothing gives the lamp's place away until it's switched on" with test_tabs {
   tab = open_passage(:lamp)
   push(tab, "Lamp", "left", 10)
@@ -64,6 +73,23 @@ test "the strip shows the white card's fill only once the guess is made" with te
   push(tab, "White card", "left", 3)
   tab.type("White card's tilt", "-15")
   expect verdict(tab).starts_with("Done | Your guess lit the shadow to 7%, and now it's at 16%.")
+}
+
+test "each new setup asks for a guess of its own, and the first follows the last" with test_tabs {
+  tab = open_passage(:white_card)
+  for (from, to, outcome, percent) in [
+    ((200, 500), (-300, 120), "Try it", 7),
+    ((-520, 120), (300, 120), "Done", 13),
+  ] {
+    tab.click("New setup")
+    drag(tab, from, to)
+    tab.click("Put the card there")
+    expect verdict(tab)
+      == "{outcome} | Your guess lit the shadow to {percent}%. Ours, at the dashed outline, gets 15%."
+  }
+
+  tab.click("New setup")
+  expect status(tab) == "Guess first" and place(tab, "White card") == "55 cm right, 48 cm up"
 }
 
 test "each of our own cards does the task, and none of the starting ones does" {

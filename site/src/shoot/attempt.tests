@@ -1,7 +1,7 @@
 import test_tabs { css, open_blank_tab }
 import ../lessons/lesson { Lesson }
 import ../rules/scene { Light }
-import ../steps { choose_spot, drag, place, push, shown, turn_to, verdict }
+import ../steps { choose_spot, drag, open_passage, place, push, shown, spot_of, turn_to, verdict }
 import ./planning { checked, do_noon_sun, move_piece, open_brief, plan_card, plan_lamp, sheet_of }
 
 with test_tabs
@@ -21,6 +21,42 @@ test "her plan and her own set are kept apart, and both outlast a reload" {
   turn_to(tab, :free)
   expect place(tab, "Window") == "33 cm left, 43 cm up"
   expect place(tab, "White card") == "38 cm right, 12 cm up"
+}
+
+test "her own set and the shoot each keep their own spot, and their own switched-off card" {
+  tab = open_passage(:free)
+  drag(tab, (380, 120), (450, 300))
+  tab.click("Use the white card")
+  choose_spot(tab, -400)
+  turn_to(tab, :shoot)
+  tab.click("Use the white card")
+  expect place(tab, "White card") == "38 cm right, 12 cm up" and spot_of(tab) == "16 cm right"
+  drag(tab, (380, 120), (-300, 200))
+  tab.click("Use the white card")
+  choose_spot(tab, 500)
+  for (passage, card, spot) in [
+    (Lesson.free, "45 cm right, 30 cm up", "40 cm left"),
+    (Lesson.shoot, "30 cm left, 20 cm up", "50 cm right"),
+  ] {
+    turn_to(tab, passage)
+    tab.click("Use the white card")
+    expect place(tab, "White card") == card and spot_of(tab) == spot
+  }
+}
+
+test "a brief starts afresh at its own spot, and forgets a card that was switched off" {
+  tab = open_brief(:noon_sun)
+  plan_card(tab, :black, (-400, 300))
+  tab.click("Use the black card")
+  choose_spot(tab, 500)
+  tab.click("Reset")
+  expect spot_of(tab) == "16 cm right"
+  tab.click("Use the black card")
+  expect place(tab, "Black card") == "21 cm left, 12 cm up"
+  for spot in ["20 cm right", "20 cm left"] {
+    tab.click("Next brief")
+    expect spot_of(tab) == spot
+  }
 }
 
 test "rereading, resetting another passage or reloading loses no part of the shoot" {

@@ -75,6 +75,14 @@ test "handles and sliders change the plan, and Escape takes a drag off the sheet
   expect sheet_of(tab) == planned
 }
 
+test "the sheet calls the light a lamp up to 12 cm, and a window after that" {
+  tab = open_brief(:noon_sun)
+  tab.type("Size of the light", "120")
+  expect sheet_of(tab) == ["Lamp: center, 50 cm up, 12 cm across"]
+  tab.type("Size of the light", "125")
+  expect sheet_of(tab) == ["Window: center, 50 cm up, 12.5 cm across"]
+}
+
 test "the keys go on moving a piece that has become an outline, and bring it back" {
   tab = open_brief(:noon_sun)
   tab.press_in("Window", "left")

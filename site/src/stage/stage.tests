@@ -1,5 +1,5 @@
 import test_tabs { css, open_tab }
-import ../steps { drag, drag_spot, place, point }
+import ../steps { drag, drag_spot, place, point, spot_of }
 
 with test_tabs
 
@@ -58,6 +58,21 @@ test "the arrow keys move the piece that has the focus" {
   tab.press_in("Window", "up")
   tab.press_in("Window", "shift+right")
   expect place(tab, "Window") == "28 cm left, 34 cm up"
+}
+
+// A test can press the right button, but can't drag with it. Any other press on the table or the
+// strip would move the spot at once.
+test "the right button moves nothing, and nor does an arrow with Ctrl, Alt or Meta" {
+  set_time_limit(120s)
+  tab = open_tab("/")
+  for target in [css(".movable .grab-area"), css(".table"), css("#strip")] {
+    tab.right_click(target)
+  }
+
+  for modifier in ["ctrl", "alt", "meta"] { tab.press_in("Window", "{modifier}+up") }
+  expect place(tab, "Window") == "33 cm left, 33 cm up" and spot_of(tab) == "32 cm right"
+  tab.press_in("Window", "up")
+  expect place(tab, "Window") == "33 cm left, 34 cm up"
 }
 
 test "a size that's set with the other hand isn't undone by a drag of the light" {
