@@ -1,4 +1,5 @@
 import ./lessons/book { Book }
+import ./lessons/practice
 import ./panels/controls { Controls }
 import ./panels/readouts { SetPanel, SpotPanel }
 import ./photo/photo { Photo }
@@ -15,7 +16,7 @@ view Page() {
   var least_height = 0.0
 
   live to_fill: List<Point> = if studio.current == :white_card {
-    studio.bare.table_with(:shadow)
+    practice.bare.table_with(:shadow)
   } else {
     []
   }

@@ -2,6 +2,7 @@
 import test_tabs { BrowserTab, css }
 import ./lessons/lesson { Lesson }
 import ./rules/scene { Piece }
+import ./shoot/brief { Brief }
 import ./steps {
   drag, open_phone, place, point, reply, scroll_to, shown, slide, status, touch, turn_to, verdict,
 }
@@ -71,7 +72,7 @@ test "in every passage and layout, nothing shifts wherever a piece or the spot i
   for passage in Lesson.all {
     turn_to(tab, passage)
     if passage.asks_for_guess { tab.click(css(".guesses button:last-child")) }
-    set = passage.setups()[0].set
+    set = if passage == :shoot { Brief.noon_sun.opening() } else { passage.setups()[0].set }
     held = [Piece.light, :camera, :card(:white), :card(:black)]
         .filter(piece => lesson.allows(passage, :body(piece)))
         .filter_map(piece => set.position(piece))

@@ -10,6 +10,7 @@ import ../studio
 import ./feedback
 import ./lesson { Answer, Lesson }
 import ./passage { Passage, task_of }
+import ./practice
 import ./progress
 
 pub view Book() {
@@ -77,10 +78,10 @@ view GuessButtons() {
   <div class="guesses">
     if studio.current == :distance {
       for answer in Answer.all {
-        <button class="primary" on.click={studio.give_answer(answer)}>{answer.label}</button>
+        <button class="primary" on.click={practice.give_answer(answer)}>{answer.label}</button>
       }
     } else {
-      <button class="primary" on.click={studio.make_guess()}>
+      <button class="primary" on.click={practice.make_guess()}>
         if studio.is_light_off { "Switch it on" } else { "Put the card there" }
       </button>
     }
@@ -105,11 +106,11 @@ view Footer() {
   <footer class="row">
     <button class="ghost" on.click={studio.start_over()}>"Reset"</button>
     if studio.is_shooting {
-      <button class="end" class.primary={studio.is_done} on.click={studio.next_brief()}>
+      <button class="end" class.primary={studio.is_done} on.click={studio.start_next()}>
         "Next brief" <Icon name={icons.arrow_right}/>
       </button>
     } else if studio.current.setups().size > 1 {
-      <button class="ghost" on.click={studio.next_setup()}>"New setup"</button>
+      <button class="ghost" on.click={studio.start_next()}>"New setup"</button>
     }
     if studio.current.next() is some(next) {
       <button class="end" class.primary={studio.is_done} on.click={studio.open(next)}>

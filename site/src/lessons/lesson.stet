@@ -3,7 +3,6 @@ import ../rules/dragging { Grip }
 import ../rules/geometry { Point }
 import ../rules/placing
 import ../rules/scene { Card, Light, Scene, Shade }
-import ../shoot/brief { Brief }
 
 // A passage that asks for a guess hides its answer until one has been made.
 pub table Lesson | title: Str                 | is_about_glare: Bool | asks_for_guess: Bool {
@@ -72,7 +71,7 @@ pub fn Lesson.setups(self) -> List<Setup> {
       setup(Point(300, 540), 60, Point(430, 400), spot_x: -180),
       setup(Point(-340, 260), 400, Point(0, 590), spot_x: 200).with_card(:black, Point(-210, 120)),
     ]
-    :shoot => Brief.all.map(brief => Setup { set: brief.opening(), spot_x: brief.spot_x })
+    :shoot => []  // It has briefs in their place.
   }
 }
 

@@ -1,11 +1,13 @@
 import ../rules/dragging
 import ../rules/survey { Survey }
 import ../rules/vector { Vector }
+import ../shoot/brief { Brief }
 
-test "every setup already fits the room, so nothing jumps when it's first touched" {
-  for start in Lesson.all.flat_map(lesson => lesson.setups()) {
+test "every setup and brief already fits the room, so nothing jumps when it's first touched" {
+  setups = Lesson.all.flat_map(lesson => lesson.setups())
+  for set in setups.map(it => it.set) + Brief.all.map(it => it.opening()) {
     for piece in [scene.Piece.light, :camera, :card(:white), :card(:black)] {
-      expect dragging.pulled(start.set, :body(piece), Vector(0.0, 0.0)) == start.set
+      expect dragging.pulled(set, :body(piece), Vector(0.0, 0.0)) == set
     }
   }
 }

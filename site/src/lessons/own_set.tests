@@ -32,6 +32,7 @@ test "a saved set whose pieces don't fit the room is put right" {
   tab = open_with_saved(misplaced)
   expect ["Lamp", "Camera", "Black card"].map(piece => place(tab, piece))
     == ["center, 33 cm up", "40 cm right, 18 cm up", "center, 16.7 cm up"]
+  expect spot_of(tab) == "60 cm right"
   tab.click("Reset")
   expect place(tab, "Window") == "34 cm left, 26 cm up"
 }

@@ -1,6 +1,6 @@
 // Measures a whole scene, at a row of spots that runs along the table and over the soup.
 import ./bowl
-import ./geometry { Point, Ray, misses, one_step }
+import ./geometry { Coordinate, Point, Ray, misses, one_step }
 import ./glare { Reflection, SoupX }
 import ./meter { Brightness, Meter, Surface }
 import ./placing { room_radius }
@@ -28,6 +28,8 @@ pub fn nearest_spot(x: Int) -> Int {
   List.filled_by(spots.size, i => i).min_by(i => (spots[i].x - x).abs())
     else panic("there are spots")
 }
+
+pub fn nearest_spot_x(x: Int) -> Coordinate { spots[nearest_spot(x)].x }
 
 pub data Reading { spot: Point, sight: Sight, brightness: Brightness }
 

@@ -88,7 +88,9 @@ view Probe(spot: Point) {
   </g>
 }
 
+// A card that's only a guess isn't standing either, but it has a look of its own.
 fn is_planned(piece: Piece) -> Bool {
+  if studio.is_guessing { return false }
   match piece {
     :light => studio.set.light != studio.standing.light
     :camera => false
