@@ -15,23 +15,41 @@ task watch_for_coasting {
   await until false
 }
 
-// Whoever holds one drops it if the browser takes the finger to scroll.
-pub type Stroke { from: Vector, at: Vector, pub readonly is_sliding: Bool }
+// Follows one finger or mouse, from when it lands until it lifts. Whatever it's on should change
+// only while `is_sliding` is true, or when `lift` returns true.
+pub helper follower() {
+  var stroke: Stroke? = none
+
+  pub live is_sliding = @stroke?.is_sliding == true
+
+  pub fn land(event: PointerEvent) { @stroke = Stroke.begun_by(event) }
+
+  pub fn move_to(x: F64, y: F64) {
+    if edit @stroke is some(going) { going.move_to(x, y) }
+  }
+
+  // Returns whether it was a tap.
+  pub fn lift() -> Bool {
+    @stroke.take() is some(ended) and ended.has_stayed_put() and not @has_stopped_page
+  }
+
+  // This is for when the browser takes the finger to scroll.
+  pub fn drop() { @stroke = none }
+}
+
+type Stroke { from: Vector, at: Vector, is_sliding: Bool }
 
 // A mouse can't scroll by dragging, so it slides from the start.
-pub fn Stroke.begun_by(event: PointerEvent) -> Stroke {
+fn Stroke.begun_by(event: PointerEvent) -> Stroke {
   at = Vector(event.client_x, event.client_y)
   Stroke { from: at, at, is_sliding: not (event.touch or event.pen) }
 }
 
-pub fn Stroke.move_to(edit self, x: F64, y: F64) {
+fn Stroke.move_to(edit self, x: F64, y: F64) {
   @at = Vector(x, y)
   gone = @at - @from
   if gone.x.abs() > max(leeway, gone.y.abs()) { @is_sliding = true }
 }
-
-// Whether it would be a tap if the finger lifted now.
-pub fn is_tap(stroke: Stroke) -> Bool { stroke.has_stayed_put() and not @has_stopped_page }
 
 fn Stroke.has_stayed_put(self) -> Bool {
   gone = @at - @from

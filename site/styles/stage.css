@@ -36,7 +36,7 @@
 .planned .board-black { stroke: var(--stopped); }
 
 .movable, .handle { cursor: grab; outline: none; }
-.dragging, .dragging * { cursor: grabbing; }
+.pressed, .pressed * { cursor: grabbing; }
 .fixed { pointer-events: none; }
 /* A window's parts are replaced when it becomes a lamp, and a finger on one would be lost with it. */
 .housing, .pane { pointer-events: none; }

@@ -2,7 +2,7 @@
 import browser
 import ../rules/scene { Card, Shade }
 import ../rules/survey
-import ../stroke { Stroke, is_tap }
+import ../stroke
 import ../studio
 import ../wording { centimeters }
 
@@ -52,11 +52,15 @@ view CardSliders(shade: Shade, card: Card) {
   />
 }
 
+// The browser moves a slider as soon as a finger lands, even one that goes on to scroll. So the
+// value is held back until the finger has tapped or slid.
+//
+// That takes both kinds of event. Only pointer events show that the browser wants the finger for
+// scrolling: it cancels the pointer, or sends none if another finger is scrolling already. But the
+// finger can move the slider even then, and only touch events show that it's still down.
 view Slider(label: Str, shown: Str, range: (Int, Int), step: Int = 1, current: Int, on.slide: Int) {
-  // The browser moves a slider as soon as a finger lands, even one that goes on to scroll. So the
-  // value is held back until the finger has tapped or slid.
+  live finger = stroke.follower()
   var is_touched = false
-  var stroke: Stroke? = none
   var held_back: Int? = none
 
   fn pass_on() {
@@ -64,21 +68,21 @@ view Slider(label: Str, shown: Str, range: (Int, Int), step: Int = 1, current: I
   }
 
   fn let_go() {
+    @finger.drop()
     @is_touched = false
-    @stroke = none
     @held_back = none
   }
 
   fn watch_fingers(input: HTMLInputElement) {
     input.on_touchstart(_ => @is_touched = true, passive: true)
     input.on_touchmove(event => {
-      finger = event.target_touches.first() else return
-      if edit @stroke is some(going) { going.move_to(finger.client_x, finger.client_y) }
-      if @stroke?.is_sliding == true { pass_on() }
+      touch = event.target_touches.first() else return
+      @finger.move_to(touch.client_x, touch.client_y)
+      if @finger.is_sliding { pass_on() }
     }, passive: true)
 
     input.on_touchend(_ => {
-      if @stroke is some(ended) and is_tap(ended) { pass_on() }
+      if @finger.lift() { pass_on() }
       let_go()
     })
 
@@ -97,14 +101,10 @@ view Slider(label: Str, shown: Str, range: (Int, Int), step: Int = 1, current: I
       step={step}
       value={current}
       on.mount={watch_fingers(element)}
-      on.pointerdown={@stroke = Stroke.begun_by(event)}
-      on.pointercancel={@stroke = none}
+      on.pointerdown={@finger.land(event)}
+      on.pointercancel={@finger.drop()}
       on.input={
-        if @is_touched and @stroke?.is_sliding != true {
-          @held_back = value
-        } else {
-          on.slide(value)
-        }
+        if @is_touched and not @finger.is_sliding { @held_back = value } else { on.slide(value) }
       }
     />
   </label>

@@ -2,21 +2,24 @@
 import browser
 import ../rules/dragging { Drag, Grip }
 import ../rules/scene { Piece }
-import ../rules/vector { Vector, rounded }
-import ../stroke { Stroke, is_tap }
+import ../rules/vector { Vector }
 import ../studio
 import ./frame
+import ./spot_picker { spot_picker }
 
-// A gesture that drags nothing moves the measured spot, unless it turns out to be a scroll.
-data Gesture { pointer: Int, drag: Drag?, stroke: Stroke, layout: Int }
+// The stage follows one pointer at a time. One that drags nothing is handed on to the spot's
+// picker.
+data Gesture { pointer: Int, drag: Drag?, layout: Int }
+
+live picker = spot_picker()
 
 var latest: Gesture? = none
 live gesture = if @latest?.layout == studio.layout_count { @latest } else { none }
 
 // A piece hears a press first, but only the drawing that it bubbles to can say where it was.
-var pressed: Grip? = none
+var pressed_grip: Grip? = none
 
-pub live is_dragging = @gesture is not none
+pub live is_stage_pressed = @gesture is not none
 
 // The stage lets a finger scroll, and `touch-action` can't make an exception of a shape inside it.
 task stop_scrolling_in_drag {
@@ -28,38 +31,33 @@ task stop_scrolling_in_drag {
   await until false
 }
 
-pub fn press(grip: Grip) { @pressed = grip }
+pub fn press(grip: Grip) { @pressed_grip = grip }
 
 pub fn begin(event: PointerEvent) {
-  grip = @pressed.take()
-  if event.button != 0 or (@is_dragging and not is_in_charge(event)) { return }
+  grip = @pressed_grip.take()
+  if event.button != 0 or (@is_stage_pressed and not is_in_charge(event)) { return }
   @latest = Gesture {
     pointer: event.id,
     drag: grip.map(it => Drag(it, studio.set, frame.locate(event))),
-    stroke: Stroke.begun_by(event),
     layout: studio.layout_count,
   }
 
-  if grip is none { follow(event) }
+  if grip is none { @picker.begin(event) }
 }
 
 pub fn follow(event: PointerEvent) {
   if not is_in_charge(event) { return }
   if edit @latest is some(held) and edit held.drag is some(drag) {
     studio.arrange(drag.move_to(studio.set, frame.locate(event)))
-  } else if edit @latest is some(held) {
-    held.stroke.move_to(event.client_x, event.client_y)
-    if held.stroke.is_sliding { probe_at(event) }
+  } else {
+    @picker.follow(event)
   }
 }
 
 pub fn finish(event: PointerEvent) {
   if not is_in_charge(event) { return }
-  if @latest.take() is some(held) and held.drag is none and is_tap(held.stroke) { probe_at(event) }
+  if @latest.take()?.drag is none { @picker.finish(event) }
 }
-
-// This is for an event on the stage or the strip.
-pub fn probe_at(event: PointerEvent) { studio.probe_near(rounded(frame.locate(event).x)) }
 
 // Puts back whatever is being dragged.
 pub fn cancel() {

@@ -24,7 +24,7 @@ pub view Stage() {
   </div>
   <div
     class="stage"
-    class.dragging={gestures.is_dragging}
+    class.pressed={gestures.is_stage_pressed}
     class.guessing={studio.is_guessing}
     class.unlit={studio.is_light_off}
   >

@@ -5,9 +5,8 @@ import ../rules/geometry { Point }
 import ../rules/meter { percent }
 import ../rules/survey { Reading, spot_width }
 import ../rules/vector { Vector, rounded }
-import ../stroke { Stroke, is_tap }
 import ./frame
-import ./gestures { probe_at }
+import ./spot_picker { spot_picker }
 
 const graph_height = 180.0
 
@@ -15,25 +14,11 @@ const graph_height = 180.0
 const top = -264
 const band_height = 56
 
-data Press { pointer: Int, stroke: Stroke }
-
 pub view Strip(readings: [Reading], probed: Reading, to_fill: [Point]) {
-  var press: Press? = none
+  live picker = spot_picker()
 
   // The graph shrinks to fit a spot that's brighter than 100%.
   live scale = graph_height / max(readings.map(it => it.brightness.total()).max() else 1.0, 1.0)
-
-  fn follow(event: PointerEvent) {
-    if edit @press is some(held) and held.pointer == event.id {
-      held.stroke.move_to(event.client_x, event.client_y)
-      if held.stroke.is_sliding { probe_at(event) }
-    }
-  }
-
-  fn finish(event: PointerEvent) {
-    if @press?.pointer != event.id { return }
-    if @press.take() is some(held) and is_tap(held.stroke) { probe_at(event) }
-  }
 
   <figure class="strip">
     <svg
@@ -41,15 +26,10 @@ pub view Strip(readings: [Reading], probed: Reading, to_fill: [Point]) {
       viewBox="{frame.left} {top} {frame.width} {band_height + 6 - top}"
       role="img"
       aria-label="Brightness along the table and the soup"
-      on.pointerdown={
-        if event.button == 0 {
-          @press = Press { pointer: event.id, stroke: Stroke.begun_by(event) }
-        }
-        follow(event)
-      }
-      on.pointermove={follow(event)}
-      on.pointerup={finish(event)}
-      on.pointercancel={@press = none}
+      on.pointerdown={@picker.begin(event)}
+      on.pointermove={@picker.follow(event)}
+      on.pointerup={@picker.finish(event)}
+      on.pointercancel={@picker.call_off()}
     >
       <Zone name="soup" left={-bowl.soup_radius} right={bowl.soup_radius}/>
       if to_fill is [first, .., last] { <Zone name="shadow" left={first.x} right={last.x}/> }
