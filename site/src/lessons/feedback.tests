@@ -4,6 +4,7 @@ import ../rules/placing
 import ../rules/scene { Card, Light, Scene }
 import ../rules/sight { Sight }
 import ../steps { choose_spot, drag, open_passage, place, push, reply, shown, status, verdict }
+import ../wording { centimeters }
 import ./lesson { Lesson }
 
 test "the window stays put until she has answered, and then shows whether she was right"
@@ -105,7 +106,8 @@ test "a white card that hides or darkens the soup is pointed out" {
   bare = Survey(Scene { ..Lesson.white_card.setups()[0].set, white_card: none })
   overhead = Card { center: Point(100, 400), tilt: 90, length: 200 }
   hiding = Survey(Scene { ..bare.set(), white_card: overhead })
-  expect on_white_card(hiding, hiding, bare, bare).words.ends_with(card_in_shot)
+  expect on_white_card(hiding, hiding, bare, bare).words
+    .ends_with("The card is between the camera and the soup.")
 
   before_window = Card { center: Point(-200, 120), length: 240 }
   shading = Survey(Scene { ..bare.set(), white_card: before_window })
@@ -220,7 +222,8 @@ test "no amount of shine will do while the light hides some soup" {
   set = Scene { light: Light { center: Point(-150, 400), size: 250 }, camera: Point(-10, 590) }
   now = Survey(set)
   expect now.glare_width() >= 50 and now.width_in_view() < 235
-  expect on_shine(now) == not_yet("The window is between the camera and the soup.")
+  expect on_shine(now)
+    == Feedback { is_done: false, words: "The window is between the camera and the soup." }
 }
 
 test "one spot of glare is enough from the lamp, and one hidden spot is too many" {
