@@ -3,6 +3,7 @@
 @import "./styles/book.css";
 @import "./styles/stage.css";
 @import "./styles/panels.css";
+@import "./styles/steady.css";
 
 @palette { color: #b8431f; gray: warm }
 

@@ -8,13 +8,10 @@ import ./shoot/move_sheet { MoveSheet }
 import ./stage/gestures
 import ./stage/stage { Stage }
 import ./stage/strip { Strip }
+import ./steady
 import ./studio
 
 view Page() {
-  // The page stays long enough to fill the window as it was at her last press. If it got any
-  // shorter, as it can when the figures change, the browser would scroll it under her finger.
-  var least_height = 0.0
-
   live to_fill: List<Point> = if studio.current == :white_card {
     practice.bare.table_with(:shadow)
   } else {
@@ -23,10 +20,8 @@ view Page() {
 
   <main
     class="spread"
-    style.min-height="max(100dvh, {@least_height}px)"
-    on.pointerdown={
-      @least_height = min(event.y - event.client_y + F64(Window.size().1), event.height)
-    }
+    style.min-height="max(100dvh, {steady.least_height}px)"
+    on.pointerdown={steady.hold_height(event)}
     on.keydown.escape={gestures.cancel()}
   >
     <Book/>

@@ -51,9 +51,6 @@
 .task > p:first-of-type { font-weight: 600; }
 .task.done { border-color: #9dbb83; background: #eef5e1; }
 .task.done h3 { color: #3d6820; }
-.reply { display: grid; align-items: start; }
-.reply > * { grid-area: 1 / 1; }
-.reply:not(:has([data-room-for])) { position: absolute; }
 .guesses { display: flex; gap: 0.35rem; }
 .guesses button { flex: auto; padding-inline: 0.4rem; }
 

@@ -33,14 +33,6 @@ body { background: var(--night); }
 
 .instruments { grid-area: instruments; gap: 1.25rem; padding: 1.25rem 1.25rem 1.25rem 0; }
 
-/* Words that change as she drags lie over an unseen copy of their longest form, so nothing shifts. */
-[data-room-for] { visibility: hidden; }
-[data-room-for]::before { content: attr(data-room-for); }
-.reply, .sheet { font-variant-numeric: tabular-nums; }
-
-/* Or the browser would scroll to follow a label or a line that she's moving. */
-.stage, .strip svg, #sheet { overflow-anchor: none; }
-
 @media (max-width: 74rem) {
   .spread { grid-template: "recipe set" auto "recipe instruments" 1fr / 21rem minmax(0, 1fr); }
   .instruments { grid-template-columns: repeat(auto-fit, minmax(12rem, 1fr)); padding: 0 1.25rem 1.25rem; }

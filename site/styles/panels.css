@@ -42,7 +42,6 @@
 .sheet { grid-template: "title buttons" auto "lines buttons" 1fr / minmax(0, 1fr) auto; gap: 0.3rem 1rem; margin: 0.75rem 0 0; padding: 0.7rem 0.9rem; border: 1px solid var(--rule); border-radius: 0.6rem; font-size: 0.9rem; }
 .sheet :is(p, ul, .room) { grid-area: lines; min-height: 3lh; margin: 0; padding: 0; line-height: 1.35; list-style: none; }
 .sheet li { margin: 0; }
-.sheet .room { visibility: hidden; }
 .sheet p { color: var(--dim); }
 .sheet-buttons { grid-area: buttons; display: grid; align-content: center; gap: 0.4rem; }
 

@@ -6,8 +6,8 @@ import ../rules/scene { Shade }
 import ../shoot/attempt
 import ../shoot/bests { FewestMoves }
 import ../shoot/checklist { Checklist }
+import ../steady { RoomForReply }
 import ../studio
-import ./feedback
 import ./lesson { Answer, Lesson }
 import ./passage { Passage, task_of }
 import ./practice
@@ -69,7 +69,7 @@ view Task() {
     <div class="reply">
       if studio.is_guessing { <GuessButtons/> }
       <div id="feedback" role="status">{studio.verdict?.words else ""}</div>
-      for words in feedback.wordiest(studio.current) { <div data-room-for={words}></div> }
+      <RoomForReply lesson={studio.current}/>
     </div>
   </section>
 }

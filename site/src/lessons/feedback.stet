@@ -5,7 +5,7 @@ import ../rules/survey { Reading, Survey }
 import ../rules/vector { Vector }
 import ../shoot/brief { Brief }
 import ../shoot/figures { Figures }
-import ./lesson { Answer, Lesson }
+import ./lesson { Answer }
 import ./reply { Edge, Fill, Reply }
 
 pub const wanted_soft_edge = 250
@@ -23,26 +23,6 @@ fn not_yet(said: Reply) -> Feedback { Feedback { is_done: false, words: said.wor
 
 fn soft_edge(survey: Survey) -> Edge {
   Edge { width: survey.width_of(:soft_edge), is_cut_short: survey.is_cut_short(:soft_edge) }
-}
-
-// The longest things that a passage can say, with their widest figures. Its task keeps room for
-// them, so that the stage stays put as the words change.
-pub fn wordiest(lesson: Lesson) -> List<Text> {
-  edge = Edge { width: 885, is_cut_short: false }
-  fill = Fill { guessed: 100, now: 100 }
-  replies: List<Reply> = match lesson {
-    :spot => [:spot_sees_half(12)]
-    :size => [:edge_wide_enough(Edge { ..edge, is_cut_short: true })]
-    :distance => [:edge_hardened(true, edge, edge), :edge_hardened(false, edge, edge)]
-    :shine => [:enough_shine(235)]
-    :lamp => [:lamp_glares(true, 235), :lamp_glares(false, 235)]
-    :black_card => [:glare_gone(100)]
-    :white_card => [:white_card_in_shot(fill), :fill_beside_ours(fill, 88)]
-    :free => []
-    :shoot => [:brief_not_met(88, 4, 5)]
-  }
-
-  replies.map(it => it.words())
 }
 
 pub fn on_spot(reading: Reading) -> Feedback {

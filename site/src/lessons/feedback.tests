@@ -3,6 +3,7 @@ import ../rules/geometry { Point }
 import ../rules/placing
 import ../rules/scene { Card, Light, Scene }
 import ../rules/sight { Sight }
+import ../steady { longest_replies }
 import ../steps { choose_spot, drag, open_passage, place, push, reply, shown, status, verdict }
 import ../wording { centimeters }
 import ./lesson { Lesson }
@@ -309,6 +310,6 @@ test "no passage says more than its task keeps room for" (first: Scene, second: 
     (Lesson.white_card, on_white_card(guess, now, now, guess)),
     (Lesson.shoot, on_shoot(:soft_and_matte, Figures(now.set()), 99)),
   ] {
-    expect wordiest(passage).any(words => words.size >= said.words.size)
+    expect longest_replies(passage).any(room => room.words().size >= said.words.size)
   }
 }

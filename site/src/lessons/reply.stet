@@ -1,5 +1,5 @@
 // The words of all that a task can say about the set. feedback.stet decides which to say. If you
-// add a reply that's longer than the rest of its passage's, list it in `wordiest`.
+// add a reply that's longer than the rest of its passage's, list it in steady.stet.
 import ../rules/scene { Scene, sample_count }
 import ../wording { centimeters }
 
