@@ -23,6 +23,6 @@
   --shadow: #5a67a8;
   --soft-edge: #ec8f4e;
   --fill: #8fe3c0;
-  --sightline: #7cc8ff;
+  --trace: #7cc8ff;
   --glare: #ff9ad5;
 }

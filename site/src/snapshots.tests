@@ -17,7 +17,7 @@ pub fn light_described(tab: BrowserTab) -> List<Text> {
 pub fn light_drawn(tab: BrowserTab) -> List<Text> {
   var found = List<Text>()
   for (selector, name) in [
-    (".beam", "points"), (".fill-ray", "points"), (".sightline", "points"), (".wedge", "d"),
+    (".beam", "points"), (".fill-ray", "points"), (".trace", "points"), (".wedge", "d"),
     (".glare-marks rect", "x"), (".mark-shadow", "d"), (".mark-soft-edge", "d"),
     (".area-direct", "points"), (".area-fill", "points"),
   ] {

@@ -9,7 +9,7 @@
 .zone-soup { fill: #d9542a; opacity: 0.13; }
 .area-direct { fill: #c99a43; }
 .area-fill { fill: var(--fill); }
-.band { shape-rendering: crispEdges; }
+.cells { shape-rendering: crispEdges; }
 .cursor line { stroke: var(--chalk); stroke-width: 2.5; }
 .cursor circle { fill: var(--chalk); }
 .cursor text { font-weight: 700; paint-order: stroke; stroke: #201b16; stroke-width: 6; }

@@ -25,7 +25,7 @@
 .camera-body { fill: #aeb6c2; }
 .lens { fill: #3b414c; stroke: #aeb6c2; stroke-width: 1.5; }
 .lens-rings { stroke: #77808e; stroke-width: 1.5; }
-.glass { fill: var(--sightline); }
+.glass { fill: var(--trace); }
 .board-white { fill: white; }
 .guessing .board-white { fill: rgb(255 255 255 / 0.3); stroke: white; stroke-width: 2; }
 .unlit .pane { fill: #8d8474; }
@@ -56,11 +56,11 @@
 .edge-ray { stroke: var(--direct); stroke-width: 4.5; }
 .landing { fill: var(--direct); }
 .fill-ray { stroke: var(--fill); stroke-width: 1.6; opacity: 0.85; }
-.sightline { stroke: var(--sightline); stroke-width: 1; opacity: 0.4; }
-.sightline.glaring { stroke: var(--glare); stroke-width: 1.5; opacity: 0.9; }
+.trace { stroke: var(--trace); stroke-width: 1; opacity: 0.4; }
+.trace.glaring { stroke: var(--glare); stroke-width: 1.5; opacity: 0.9; }
 .mark-shadow { stroke: var(--shadow); stroke-width: 10; }
 .mark-soft-edge { stroke: var(--soft-edge); stroke-width: 10; }
-.wedge { fill: var(--sightline); opacity: 0.13; }
+.wedge { fill: var(--trace); opacity: 0.13; }
 .glare-marks { fill: white; shape-rendering: crispEdges; filter: drop-shadow(0 0 7px var(--glare)); }
 .sample { fill: var(--direct); }
 .sample.stopped { fill: #55618a; }

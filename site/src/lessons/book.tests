@@ -57,7 +57,7 @@ test "cards and rays can be switched on and off" {
   expect tab.count(css(".board-white, .fill-ray")) == 0 and tab.count(css(".board-black")) == 1
   tab.click("Rays to the spot")
   tab.click("Traces from the camera")
-  expect tab.count(css(".beam")) == 0 and tab.count(css(".sightline")) == 47
+  expect tab.count(css(".beam")) == 0 and tab.count(css(".trace")) == 47
 }
 
 test "a later setup doesn't carry over to a passage that has only one" {

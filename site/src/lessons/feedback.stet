@@ -65,7 +65,7 @@ pub fn on_shine(now: Survey) -> Feedback {
 }
 
 pub fn on_lamp(guess: Survey, now: Survey) -> Feedback {
-  claim result.is_done == (now.reflections.any(it => it.is_glare()) and not now.is_light_in_shot())
+  claim result.is_done == (now.traces.any(it => it.is_glare()) and not now.is_light_in_shot())
 
   was_right = guess.glare_width() > 0 and not guess.is_light_in_shot()
   if now.is_light_in_shot() { return not_yet(:lamp_in_shot(was_right, now.set())) }
@@ -75,7 +75,7 @@ pub fn on_lamp(guess: Survey, now: Survey) -> Feedback {
 
 pub fn on_black_card(now: Survey, bare: Survey) -> Feedback {
   claim result.is_done
-    == (now.reflections.all(it => not it.is_glare())
+    == (now.traces.all(it => not it.is_glare())
       and now.soup_percent() >= 45
       and now.width_in_view() >= bare.width_in_view())
 

@@ -49,8 +49,8 @@ test "the strip shows each spot's brightness under it" {
 
   // The path is 550 long against the meter's 350, and both of its cosines are 0.8.
   expect shown(tab, ".cursor text") == "41%"
-  expect tab.attribute(css(`.band [x="327.5"]`), "fill") == "hsl(38 45% 63%)"
-  expect tab.attribute(css(`.band [x="147.5"]`), "fill") == "hsl(38 45% 3%)"
+  expect tab.attribute(css(`.cells [x="327.5"]`), "fill") == "hsl(38 45% 63%)"
+  expect tab.attribute(css(`.cells [x="147.5"]`), "fill") == "hsl(38 45% 3%)"
   expect tab.count(css(`.area-direct[points*=" 330.0,-73.4 "][points*=" 0.0,-180.0 "]`)) == 1
 }
 

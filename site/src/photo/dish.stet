@@ -53,12 +53,12 @@ fn paint_napkin(pen: Pen) {
 
 fn paint_bowl(pen: Pen, camera: Point) {
   for ring in lens.rings() {
-    lens.trace_disk(pen, camera, ring.x, ring.y)
+    lens.begin_disk(pen, camera, ring.x, ring.y)
     pen.fill_style = if ring.y < F64(bowl.height) { "#a9d3d6" } else { "#fffdf7" }
     pen.fill()
   }
 
-  lens.trace_opening(pen, camera)
+  lens.begin_opening(pen, camera)
   pen.fill_style = "#f3e9d8"
   pen.fill()
 }

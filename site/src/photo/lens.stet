@@ -46,21 +46,21 @@ pub fn add_circle(pen: Pen, center: Vector, radius: F64) {
 }
 
 // Starts a path that's a circle around the bowl's axis.
-pub fn trace_disk(pen: Pen, camera: Point, radius: F64, height: F64) {
+pub fn begin_disk(pen: Pen, camera: Point, radius: F64, height: F64) {
   draw_at_height(pen, camera, height)
   pen.begin_path()
   add_circle(pen, Vector(0.0, 0.0), radius)
 }
 
-pub fn trace_opening(pen: Pen, camera: Point) {
-  trace_disk(pen, camera, F64(bowl.inner_rim.x), F64(bowl.height))
+pub fn begin_opening(pen: Pen, camera: Point) {
+  begin_disk(pen, camera, F64(bowl.inner_rim.x), F64(bowl.height))
 }
 
 // Keeps the pen on the part of the soup that shows over the rim, until it's next restored.
 pub fn clip_to_soup(pen: Pen, camera: Point) {
   pen.save()
-  trace_opening(pen, camera)
+  begin_opening(pen, camera)
   pen.clip()
-  trace_disk(pen, camera, F64(bowl.soup_radius), F64(bowl.soup_level))
+  begin_disk(pen, camera, F64(bowl.soup_radius), F64(bowl.soup_level))
   pen.clip()
 }

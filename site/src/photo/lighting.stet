@@ -56,33 +56,33 @@ fn bowl_shadow(source: Source) -> List<Vector> {
 
 fn paint_table(pen: Pen, survey: Survey) {
   lens.draw_at_height(pen, survey.set().camera, 0.0)
-  bands = table_bands(survey)
-  add_up_shadows(pen, survey, bands, source => {
+  rows = table_rows(survey)
+  add_up_shadows(pen, survey, rows, source => {
     painting.add_polygon(pen, bowl_shadow(source))
     pen.fill()
   })
 
-  light_around_shadows(pen, survey.meter, bands)
+  light_around_shadows(pen, survey.meter, rows)
 }
 
-// A line across the picture, and the fill that it gets.
-data Band { at: Point, fill: F64 }
+// A line of the table or the soup, which runs across the picture, and the fill that it gets.
+data Row { at: Point, fill: F64 }
 
-fn Band.of(reading: Reading) -> Band { Band { at: reading.spot, fill: reading.brightness.fill } }
+fn Row.of(reading: Reading) -> Row { Row { at: reading.spot, fill: reading.brightness.fill } }
 
-// A gradient that runs down the picture, with room for a stop at each band.
-fn band_gradient(pen: Pen) -> CanvasGradient { pen.create_linear_gradient(0, -1000, 0, 1000) }
+// A gradient that runs down the picture, with room for a stop at each row.
+fn row_gradient(pen: Pen) -> CanvasGradient { pen.create_linear_gradient(0, -1000, 0, 1000) }
 
-fn Band.offset(self) -> F64 { F64(@at.x + 1000) / 2000.0 }
+fn Row.offset(self) -> F64 { F64(@at.x + 1000) / 2000.0 }
 
 // The survey has no spots under the bowl, but the picture shows the table on either side of it, and
 // a card's shadow can fall there.
-fn table_bands(survey: Survey) -> List<Band> {
-  left = survey.readings.filter(it => it.spot.x < -bowl.radius).map(it => Band.of(it))
-  right = survey.readings.filter(it => it.spot.x > bowl.radius).map(it => Band.of(it))
+fn table_rows(survey: Survey) -> List<Row> {
+  left = survey.readings.filter(it => it.spot.x < -bowl.radius).map(it => Row.of(it))
+  right = survey.readings.filter(it => it.spot.x > bowl.radius).map(it => Row.of(it))
   (first, last) = (left[left.size - 1], right[0])
   steps = (last.at.x - first.at.x) / spot_width
-  beside = List.filled_by(steps - 1, i => Band {
+  beside = List.filled_by(steps - 1, i => Row {
     at: Point(first.at.x + (i + 1) * spot_width, 0),
     fill: mix(first.fill, last.fill, F64(i + 1) / F64(steps)),
   })
@@ -93,30 +93,30 @@ fn table_bands(survey: Survey) -> List<Band> {
 fn paint_soup(pen: Pen, survey: Survey) {
   lens.clip_to_soup(pen, survey.set().camera)
   pen.clear_rect(-200, -200, 400, 400)
-  bands = survey.readings.filter(it => it.is_on_soup()).map(it => Band.of(it))
-  add_up_shadows(pen, survey, bands, source => {
+  rows = survey.readings.filter(it => it.is_on_soup()).map(it => Row.of(it))
+  add_up_shadows(pen, survey, rows, source => {
     pen.rect(-200, -200, 400, 400)
     opening = cast(bowl.inner_rim, source, bowl.soup_level)
     lens.add_circle(pen, opening.center, opening.radius)
     pen.fill(:evenodd)
   })
 
-  light_around_shadows(pen, survey.meter, bands)
+  light_around_shadows(pen, survey.meter, rows)
   pen.restore()
 }
 
 // Leaves each pixel as opaque as the share that the bowl hides of the samples that get past the
 // cards. The others mustn't count, or one that only a card stops would let light through the bowl.
-fn add_up_shadows(pen: Pen, survey: Survey, bands: [Band], fill_shadow: fn(Source)) {
-  past_cards = bands.map(band => survey.meter.samples_past_cards(band.at))
+fn add_up_shadows(pen: Pen, survey: Survey, rows: [Row], fill_shadow: fn(Source)) {
+  past_cards = rows.map(row => survey.meter.samples_past_cards(row.at))
   pen.save()
   pen.global_composite_operation = :lighter
   for source in sources(survey) {
-    weight = band_gradient(pen)
+    weight = row_gradient(pen)
     opacities = past_cards.map(samples => shadow_opacity(source, samples))
     for i, opacity in opacities {
       if painting.needs_stop(opacities, i) {
-        weight.add_color_stop(bands[i].offset(), "rgb(0 0 0 / {opacity})")
+        weight.add_color_stop(rows[i].offset(), "rgb(0 0 0 / {opacity})")
       }
     }
 
@@ -128,7 +128,7 @@ fn add_up_shadows(pen: Pen, survey: Survey, bands: [Band], fill_shadow: fn(Sourc
   pen.restore()
 }
 
-// A band that no sample gets to is solid, so that its blend with the next one isn't see-through.
+// A row that no sample gets to is solid, so that its blend with the next one isn't see-through.
 fn shadow_opacity(source: Source, past_cards: [Point]) -> F64 {
   if past_cards.is_empty() { return 1.0 }
   if past_cards.has(source.sample) { painting.layer_opacity(past_cards.size) } else { 0.0 }
@@ -136,13 +136,13 @@ fn shadow_opacity(source: Source, past_cards: [Point]) -> F64 {
 
 // Direct light goes wherever the shadows have left the canvas clear, and the card's fill goes
 // everywhere.
-fn light_around_shadows(pen: Pen, meter: Meter, bands: [Band]) {
-  (direct, fill) = (band_gradient(pen), band_gradient(pen))
-  for band in bands {
-    shaded = tone(band.fill)
-    lit = tone(band.fill + meter.direct_beside_bowl(band.at))
-    direct.add_color_stop(band.offset(), gray(lit - shaded))
-    fill.add_color_stop(band.offset(), gray(shaded))
+fn light_around_shadows(pen: Pen, meter: Meter, rows: [Row]) {
+  (direct, fill) = (row_gradient(pen), row_gradient(pen))
+  for row in rows {
+    shaded = tone(row.fill)
+    lit = tone(row.fill + meter.direct_beside_bowl(row.at))
+    direct.add_color_stop(row.offset(), gray(lit - shaded))
+    fill.add_color_stop(row.offset(), gray(shaded))
   }
 
   pen.fill_style = direct
@@ -154,14 +154,14 @@ fn light_around_shadows(pen: Pen, meter: Meter, bands: [Band]) {
 fn paint_bowl(pen: Pen, meter: Meter) {
   camera = meter.tracer.set.camera
   for ring in lens.rings() {
-    lens.trace_disk(pen, camera, ring.x, ring.y)
+    lens.begin_disk(pen, camera, ring.x, ring.y)
     facing = (ring - Vector(0.0, F64(bowl.soup_level))).with_length(1.0)
     shade_across(pen, meter, Surface { at: (ring + Vector(3.0, 0.0)).nearest_point(), facing })
   }
 
   // The last ring is the top of the rim.
   shade_across(pen, meter, Surface { at: Point(bowl.radius, bowl.height + 1) })
-  lens.trace_opening(pen, camera)
+  lens.begin_opening(pen, camera)
   shade_across(pen, meter, Surface {
     at: Point(bowl.soup_radius, bowl.height - 8),
     facing: Vector(-0.96, 0.28),

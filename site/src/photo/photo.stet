@@ -2,7 +2,7 @@
 import browser
 import ../painting { Pen }
 import ../rules/bowl
-import ../rules/glare { Reflection }
+import ../rules/glare { Trace }
 import ../rules/survey { Survey, spot_width }
 import ../rules/tracer { Obstacle }
 import ../rules/vector { Vector }
@@ -71,7 +71,7 @@ fn paint_glare(pen: Pen, survey: Survey) {
   lens.clip_to_soup(pen, set.camera)
   pen.clip(Path2D("M-200 -200 h400 v400 h-400Z {dish.garnish}"), :evenodd)
   pen.begin_path()
-  for (start, length) in stretches(survey.reflections, it => it.is_glare()) {
+  for (start, length) in stretches(survey.traces, it => it.is_glare()) {
     corner = if set.light.is_lamp() { width } else { 14.0 }
     pen.round_rect(-width / 2.0, start, width, length, corner)
   }
@@ -97,7 +97,7 @@ fn paint_pieces_in_shot(pen: Pen, survey: Survey) {
     (Obstacle.back_of_light, "#17130f"),
   ] {
     pen.fill_style = color
-    for (start, length) in stretches(survey.reflections, it => it.is_covered_by(obstacle)) {
+    for (start, length) in stretches(survey.traces, it => it.is_covered_by(obstacle)) {
       (top, bottom) = (past_soup(start), past_soup(start + length))
       pen.fill_rect(-300, top, 600, bottom - top)
     }
@@ -112,15 +112,13 @@ fn past_soup(x: F64) -> F64 {
 }
 
 // Where each unbroken run of chosen spots starts, and how long it is.
-fn stretches(reflections: [Reflection], is_chosen: fn(Reflection) -> Bool) -> List<(F64, F64)> {
+fn stretches(traces: [Trace], is_chosen: fn(Trace) -> Bool) -> List<(F64, F64)> {
   var found = List<(F64, F64)>(), is_open = false
-  for reflection in reflections {
+  for trace in traces {
     was_open = is_open
-    is_open = is_chosen(reflection)
+    is_open = is_chosen(trace)
     if not is_open { continue }
-    if not was_open {
-      found.push((F64(reflection.spot.x) - F64(spot_width) / 2.0, 0.0))
-    }
+    if not was_open { found.push((F64(trace.spot.x) - F64(spot_width) / 2.0, 0.0)) }
 
     found[found.size - 1].1 += F64(spot_width)
   }

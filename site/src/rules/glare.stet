@@ -16,18 +16,19 @@ pub type Outcome =
   | glare(Reach)  // It mirrors the light.
   | room          // It mirrors the dark room.
 
-pub type Reflection {
+// The camera's line to a spot of soup, and its bounce.
+pub type Trace {
   pub readonly spot: Point,
   pub readonly view: Ray,
   pub readonly bounce: Ray,
   pub readonly outcome: Outcome,
 }
 
-pub fn Reflection.is_glare(self) -> Bool { @outcome is :glare(_) }
-pub fn Reflection.is_in_view(self) -> Bool { @outcome is not :hidden(_) }
+pub fn Trace.is_glare(self) -> Bool { @outcome is :glare(_) }
+pub fn Trace.is_in_view(self) -> Bool { @outcome is not :hidden(_) }
 
 // Whether this is the first thing that the camera meets on its way to the spot.
-pub fn Reflection.is_hidden_by(self, obstacle: Obstacle) -> Bool {
+pub fn Trace.is_hidden_by(self, obstacle: Obstacle) -> Bool {
   @outcome is :hidden(hit) and hit.obstacle == obstacle
 }
 
@@ -37,7 +38,7 @@ pub spec fn clears_bowl(view: Ray) -> Bool {
 }
 
 // Whether the camera sees this in place of soup that the bowl leaves in view.
-pub fn Reflection.is_covered_by(self, obstacle: Obstacle) -> Bool {
+pub fn Trace.is_covered_by(self, obstacle: Obstacle) -> Bool {
   claim result == (@is_hidden_by(obstacle) and clears_bowl(@view))
 
   @is_hidden_by(obstacle) and bowl.edges.all(edge => @view.reach_within(one_step, edge) is none)
@@ -65,7 +66,7 @@ pub spec fn joins_camera_to_light(set: Scene, ray: Ray, reach: Reach) -> Bool {
     and is_clear(set, ray, reach)
 }
 
-pub fn Reflection.new(tracer: Tracer, x: SoupX) -> Reflection {
+pub fn Trace.new(tracer: Tracer, x: SoupX) -> Trace {
   claim result.spot == Point(x, bowl.soup_level) and result.bounce.origin == result.spot
   claim result.view == Ray.between(tracer.set.camera, result.spot)
   claim is_mirrored(tracer.set.camera, result.bounce)
@@ -103,7 +104,7 @@ pub fn Reflection.new(tracer: Tracer, x: SoupX) -> Reflection {
   spot = Point(x, bowl.soup_level)
   view = Ray.between(tracer.set.camera, spot)
   bounce = Ray { origin: spot, dx: view.dx, dy: -view.dy }
-  Reflection { spot, view, bounce, outcome: follow(tracer, view, bounce) }
+  Trace { spot, view, bounce, outcome: follow(tracer, view, bounce) }
 }
 
 fn follow(tracer: Tracer, view: Ray, bounce: Ray) -> Outcome {
@@ -114,7 +115,7 @@ fn follow(tracer: Tracer, view: Ray, bounce: Ray) -> Outcome {
 }
 
 // Where the trace ends, which for a hidden spot is on the way down to the soup.
-pub fn Reflection.end(self) -> Vector {
+pub fn Trace.end(self) -> Vector {
   match @outcome {
     :hidden(hit) => Vector.along(@view, hit.reach)
     :blocked(hit) => Vector.along(@bounce, hit.reach)

@@ -8,11 +8,11 @@ const facing = Scene {
   camera: Point(300, 390),
 }
 
-fn outcome(set: Scene, x: SoupX) -> Outcome { Reflection(Tracer(set), x).outcome }
+fn outcome(set: Scene, x: SoupX) -> Outcome { Trace(Tracer(set), x).outcome }
 
 fn glaring(set: Scene) -> List<Int> {
   tracer = Tracer(set)
-  List.filled_by(239, i => i - 119).filter(x => Reflection(tracer, x).is_glare())
+  List.filled_by(239, i => i - 119).filter(x => Trace(tracer, x).is_glare())
 }
 
 test "a light glares from the camera's mirrored angle, and not from its own side" {
@@ -73,7 +73,7 @@ test "a hidden spot's trace ends at the first thing that it meets, and names it"
         Hit { reach: try view.reach_within(one_step, face), obstacle }
       })
 
-      if Reflection(tracer, x).outcome is :hidden(hit) {
+      if Trace(tracer, x).outcome is :hidden(hit) {
         expect met.has(hit) and met.all(other => hit.reach.is_within(other.reach))
       } else {
         expect met == []

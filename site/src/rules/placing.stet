@@ -68,7 +68,7 @@ pub fn put_card(edit set: Scene, shade: Shade, card: Card) {
 }
 
 fn settled_light(light: Light) -> Light {
-  center = settle(light.center, at => Light { ..light, center: at }.face(), at => is_too_near(at))
+  center = settle(light.center, at => Light { ..light, center: at }.face())
   Light { ..light, center }
 }
 
@@ -114,17 +114,17 @@ fn settled_card(card: Card) -> Card {
 fn settled_camera(wanted: Point) -> Point {
   corner = Vector(F64(camera_radius), F64(camera_radius))
   start = Point(wanted.x, max(wanted.y, lowest_camera))
-  settle(start, at => vector.span(at, corner), at => is_too_near(at))
+  settle(start, at => vector.span(at, corner))
 }
 
 // Nudges the light or the camera until it fits, so that it slides along the walls and rides over
 // the dish. It goes a millimeter at a time because the light turns as it moves, which changes the
 // room that it needs.
-fn settle(wanted: Point, extent_at: fn(Point) -> Segment, is_in_dish: fn(Point) -> Bool) -> Point {
+fn settle(wanted: Point, extent_at: fn(Point) -> Segment) -> Point {
   var at = Point(wanted.x.clamp(-room_radius, room_radius), wanted.y.clamp(0, room_height))
   for _ in 0..room_radius + room_height {
     Segment { from, to } = extent_at(at)
-    if min(from.y, to.y) <= 0 or is_in_dish(at) {
+    if min(from.y, to.y) <= 0 or is_too_near_soup(at) {
       at.y += 1
     } else if max(from.y, to.y) > room_height {
       at.y -= 1
@@ -140,7 +140,9 @@ fn settle(wanted: Point, extent_at: fn(Point) -> Segment, is_in_dish: fn(Point) 
   at
 }
 
-fn is_too_near(at: Point) -> Bool { Vector.between(at, bowl.middle).length() < working_distance }
+fn is_too_near_soup(at: Point) -> Bool {
+  Vector.between(at, bowl.middle).length() < working_distance
+}
 
 // Whether a card enters the box around the bowl. One that only passes through has to cross a side.
 fn touches_dish(face: Segment) -> Bool {

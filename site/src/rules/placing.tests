@@ -80,7 +80,7 @@ test "nothing leaves the room or enters the dish" (changes: List<Change>) {
     expect cards.all(face => min(face.from.y, face.to.y) is not 1..=9)
     expect set.light.face().from.y > 0 and set.light.face().to.y > 0
     expect set.camera.x.abs() <= 560 and 180 <= set.camera.y <= 600
-    expect not is_too_near(set.camera) and not is_too_near(set.light.center)
+    expect not is_too_near_soup(set.camera) and not is_too_near_soup(set.light.center)
 
     // Otherwise the soup could mirror the back of the light, and that would count as glare.
     expect set.light.faces(Point(-120, 90)) and set.light.faces(Point(120, 90))

@@ -1,7 +1,7 @@
 // Measures a whole scene, at a row of spots that runs along the table and over the soup.
 import ./bowl
 import ./geometry { Coordinate, Point, Ray, misses, one_step }
-import ./glare { Reflection, SoupX }
+import ./glare { SoupX, Trace }
 import ./meter { Brightness, Meter, Surface }
 import ./placing { room_radius }
 import ./scene { Scene }
@@ -38,7 +38,7 @@ pub fn Reading.is_on_soup(self) -> Bool { @spot.y == bowl.soup_level }
 pub type Survey {
   pub readonly meter: Meter,
   pub readonly readings: List<Reading>,
-  pub readonly reflections: List<Reflection>,
+  pub readonly traces: List<Trace>,
 }
   // Each spot has one reading, which was taken at that spot and in this scene.
   claim @readings.size == spots.size
@@ -47,9 +47,9 @@ pub type Survey {
       and reading.sight == Sight(@meter.tracer, reading.spot)
       and identical(reading.brightness, @meter.read(Surface { at: reading.spot }))
   }
-  // In the same way, each spot of soup has one reflection.
-  claim @reflections.size == soup_xs.size
-  claim every i, reflection in @reflections { reflection == Reflection(@meter.tracer, soup_xs[i]) }
+  // In the same way, each spot of soup has one trace.
+  claim @traces.size == soup_xs.size
+  claim every i, trace in @traces { trace == Trace(@meter.tracer, soup_xs[i]) }
 
 pub fn Survey.new(set: Scene) -> Survey {
   claim result.set() == set
@@ -69,11 +69,11 @@ pub fn Survey.new(set: Scene) -> Survey {
   }
 
   // A spot glares only if it mirrors that scene's camera onto that scene's light.
-  claim every reflection in result.reflections {
-    if reflection.outcome is :glare(reach) {
-      reflection.bounce.origin == reflection.spot
-        and glare.is_mirrored(set.camera, reflection.bounce)
-        and glare.joins_camera_to_light(set, reflection.bounce, reach)
+  claim every trace in result.traces {
+    if trace.outcome is :glare(reach) {
+      trace.bounce.origin == trace.spot
+        and glare.is_mirrored(set.camera, trace.bounce)
+        and glare.joins_camera_to_light(set, trace.bounce, reach)
     }
   }
 
@@ -84,8 +84,8 @@ pub fn Survey.new(set: Scene) -> Survey {
     Reading { spot, sight, brightness }
   })
 
-  reflections = soup_xs.map(x => Reflection(meter.tracer, x))
-  Survey { meter, readings, reflections }
+  traces = soup_xs.map(x => Trace(meter.tracer, x))
+  Survey { meter, readings, traces }
 }
 
 pub fn Survey.set(self) -> Scene { @meter.tracer.set }
@@ -125,20 +125,20 @@ pub fn Survey.is_cut_short(self, shading: Shading) -> Bool {
 }
 
 // How many millimeters of the soup glare.
-pub fn Survey.glare_width(self) -> Int { spot_width * @reflections.count(it => it.is_glare()) }
+pub fn Survey.glare_width(self) -> Int { spot_width * @traces.count(it => it.is_glare()) }
 
 // How many millimeters of the soup the camera sees.
-pub fn Survey.width_in_view(self) -> Int { spot_width * @reflections.count(it => it.is_in_view()) }
+pub fn Survey.width_in_view(self) -> Int { spot_width * @traces.count(it => it.is_in_view()) }
 
 // Whether the camera sees the light's back in place of any soup that the bowl leaves in view.
 pub fn Survey.is_light_in_shot(self) -> Bool {
   claim if result {
-    any trace in @reflections {
+    any trace in @traces {
       glare.clears_bowl(trace.view) and not misses(trace.view, one_step, @set().light.face())
     }
   }
 
-  @reflections.any(it => it.is_covered_by(:back_of_light))
+  @traces.any(it => it.is_covered_by(:back_of_light))
 }
 
 pub fn Survey.soup_percent(self) -> Int { @average_percent(reading => reading.is_on_soup()) }

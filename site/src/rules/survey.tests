@@ -31,8 +31,8 @@ test "from the light's own height, the glare is half as wide as the light" {
 }
 
 fn hidden_by_light(light: Light, camera: Point) -> List<Int> {
-  reflections = Survey(Scene { light, camera }).reflections
-  reflections.filter(it => it.is_hidden_by(:back_of_light)).map(it => it.spot.x)
+  traces = Survey(Scene { light, camera }).traces
+  traces.filter(it => it.is_hidden_by(:back_of_light)).map(it => it.spot.x)
 }
 
 test "the light hides the spots that are behind it, as the camera sees them" {
@@ -49,11 +49,11 @@ test "the table behind the light isn't counted as shadow" {
   expect Survey(low).width_of(:shadow) == 470
 }
 
-test "the spots run along the table and the soup, and each on the soup has a reflection" {
+test "the spots run along the table and the soup, and each on the soup has a trace" {
   left = List.filled_by(94, i => Point(-600 + 5 * i, 0))
   soup = List.filled_by(47, i => Point(-115 + 5 * i, 90))
   right = List.filled_by(94, i => Point(135 + 5 * i, 0))
   survey = overhead(250)
   expect survey.readings.map(reading => reading.spot) == left + soup + right
-  expect survey.reflections.map(reflection => reflection.spot) == soup
+  expect survey.traces.map(trace => trace.spot) == soup
 }

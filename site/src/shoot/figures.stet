@@ -27,7 +27,7 @@ pub fn Figures.new(set: Scene) -> Figures {
 
   // The picture has no band while the checklist says that no soup is hidden.
   claim if result.hidden == 0 {
-    every trace in Survey(set).reflections {
+    every trace in Survey(set).traces {
       every obstacle: Obstacle { not trace.is_covered_by(obstacle) }
     }
   }
@@ -48,7 +48,7 @@ pub fn Figures.new(set: Scene) -> Figures {
 }
 
 spec fn is_shot_clear(now: Survey, cardless: Scene) -> Bool {
-  every trace in now.reflections {
+  every trace in now.traces {
     if trace.view.has_direction() and is_clear(cardless, trace.view, one_step) {
       camera_sees(now.set(), trace.spot)
     }
@@ -59,11 +59,11 @@ spec fn is_shot_clear(now: Survey, cardless: Scene) -> Bool {
 fn hidden_width(now: Survey, bare: Survey) -> Int {
   claim (result == 0) == is_shot_clear(now, bare.set())
 
-  prove every trace in now.reflections {
+  prove every trace in now.traces {
     trace.is_in_view() == (trace.view.has_direction() and camera_sees(now.set(), trace.spot))
   }
 
-  spot_width * now.reflections.count(trace => {
+  spot_width * now.traces.count(trace => {
     not trace.is_in_view() and bare.meter.tracer.first_hit(trace.view, one_step) is none
   })
 }

@@ -1,6 +1,6 @@
 // The rays that are drawn over the set. Each one ends where the rules say that it stops.
 import ../rules/edge_ray
-import ../rules/glare { Reflection }
+import ../rules/glare { Trace }
 import ../rules/geometry { Point }
 import ../rules/meter { Meter, Surface }
 import ../rules/survey { Survey, spot_width }
@@ -51,24 +51,24 @@ pub view FillRays(meter: Meter, spot: Point) {
 
 // The traces from the camera, and the wedge that they sweep after the soup. A light in that wedge
 // glares.
-pub view Sightlines(reflections: [Reflection]) {
+pub view Traces(traces: [Trace]) {
   <g class="rays">
-    <path class="wedge" d={wedge(reflections)}/>
-    for i, reflection in reflections key i {
+    <path class="wedge" d={wedge(traces)}/>
+    for i, trace in traces key i {
       <polyline
-        class="sightline"
-        class.glaring={reflection.is_glare()}
-        points={frame.through(corners(reflection))}
+        class="trace"
+        class.glaring={trace.is_glare()}
+        points={frame.through(corners(trace))}
       />
     }
   </g>
 }
 
-pub view GlareMarks(reflections: [Reflection]) {
+pub view GlareMarks(traces: [Trace]) {
   <g class="rays glare-marks">
-    for i, reflection in reflections key i {
-      if not reflection.is_glare() { continue }
-      spot = reflection.spot
+    for i, trace in traces key i {
+      if not trace.is_glare() { continue }
+      spot = trace.spot
       <rect x={F64(spot.x) - F64(spot_width) / 2.0} y={spot.y - 6} width={spot_width} height="8"/>
     }
   </g>
@@ -84,18 +84,18 @@ fn dashes(spots: [Point]) -> Text {
   spots.map(spot => "M{F64(spot.x) - F64(spot_width) / 2.0} -5h{spot_width}").join("")
 }
 
-fn corners(reflection: Reflection) -> List<Vector> {
-  camera = Vector.to(reflection.view.origin)
-  if not reflection.is_in_view() { return [camera, reflection.end()] }
-  [camera, Vector.to(reflection.spot), reflection.end()]
+fn corners(trace: Trace) -> List<Vector> {
+  camera = Vector.to(trace.view.origin)
+  if not trace.is_in_view() { return [camera, trace.end()] }
+  [camera, Vector.to(trace.spot), trace.end()]
 }
 
 // Fills the gap between each two neighbors that end on the same thing. Between any others there's
 // an edge, and the fill would spill past it.
-fn wedge(reflections: [Reflection]) -> Text {
+fn wedge(traces: [Trace]) -> Text {
   var path = ""
-  for i in 1..reflections.size {
-    (left, right) = (reflections[i - 1], reflections[i])
+  for i in 1..traces.size {
+    (left, right) = (traces[i - 1], traces[i])
     if not end_alike(left.outcome, right.outcome) { continue }
     path.add(
       "M{frame.through([Vector.to(left.spot), left.end(), right.end(), Vector.to(right.spot)])}Z"

@@ -13,13 +13,13 @@ test "glare is marked on just the spots whose traces end on the light" {
   // The camera's image is 250 below the soup and 750 below the 300 mm window, so the patch runs
   // from -50 to 50.
   expect shown(tab, "#glare") == "10.5 cm"
-  expect tab.count(css(".glare-marks rect")) == 21 and tab.count(css(".sightline.glaring")) == 21
+  expect tab.count(css(".glare-marks rect")) == 21 and tab.count(css(".trace.glaring")) == 21
   expect tab.attribute(css(".glare-marks rect:first-of-type"), "x") == "-52.5"
   expect tab.count(css(`.glaring[points="0.0,340.0 20.0,90.0 60.0,590.0"]`)) == 1
 
   drag(tab, (0, 600), (-450, 300))
   expect shown(tab, "#glare") == "0 cm"
-  expect tab.count(css(".glare-marks rect, .sightline.glaring")) == 0
+  expect tab.count(css(".glare-marks rect, .trace.glaring")) == 0
 }
 
 test "the wedge spreads out from the soup, and a card cuts short the traces that it catches" {
@@ -34,7 +34,7 @@ test "the wedge spreads out from the soup, and a card cuts short the traces that
   drag(tab, (380, 120), (120, 340))
   tab.type("White card's tilt", "90")
   tab.type("White card's length", "200")
-  expect tab.count(css(`.sightline[points="0.0,590.0 50.0,340.0"]`)) == 1
+  expect tab.count(css(`.trace[points="0.0,590.0 50.0,340.0"]`)) == 1
   expect tab.count(css(`.wedge[d$=" 35.0,90.0Z"]`)) == 1
 }
 
@@ -59,7 +59,7 @@ test "behind a black card, the beams stop and nothing is marked as lit or as gla
 
   // The end samples' lines past the card land at 403 and 531, so on each side 54 spots of table are
   // in full shadow and 26 in the soft edge.
-  expect tab.count(css(`.band [fill="hsl(38 45% 3%)"]`)) == 54 + 47 + 54
+  expect tab.count(css(`.cells [fill="hsl(38 45% 3%)"]`)) == 54 + 47 + 54
   expect tab.count(css(".glare-marks rect")) == 0
   expect shown(tab, ".figures dd") == "54 cm | 26 cm | 0% | 0 cm"
   tab.click("Use the black card")
@@ -74,12 +74,12 @@ test "a light that's under the camera stops its traces, and what it hides doesn'
   })
 
   tab.click("Traces from the camera")
-  on_light = css(`.sightline[points^="0.0,590.0 "][points$=",400.0"]:not([points*=",90.0"])`)
+  on_light = css(`.trace[points^="0.0,590.0 "][points$=",400.0"]:not([points*=",90.0"])`)
   expect tab.count(on_light) == 47 and tab.count(css(".glare-marks rect")) == 0
   expect shown(tab, ".figures dd").ends_with("96% | 0 cm")
 
   drag(tab, (0, 590), (0, 350))
-  expect tab.count(css(`.sightline[points*=",90.0 "]`)) == 47
+  expect tab.count(css(`.trace[points*=",90.0 "]`)) == 47
   expect shown(tab, ".figures dd").ends_with("96% | 13.5 cm")
 
   // The lamp's ends are 30 out and 190 below the camera, so they hide the soup out to 79.
@@ -87,6 +87,6 @@ test "a light that's under the camera stops its traces, and what it hides doesn'
   tab.type("Size of the light", "60")
   expect tab.count(on_light) == 31 and shown(tab, "#glare") == "0 cm"
   for end in ["-28.5", "28.5"] {
-    expect tab.count(css(`.sightline[points="0.0,590.0 ` + end + `,400.0"]`)) == 1
+    expect tab.count(css(`.trace[points="0.0,590.0 ` + end + `,400.0"]`)) == 1
   }
 }

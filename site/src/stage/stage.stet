@@ -9,16 +9,16 @@ import ./frame
 import ./gestures
 import ./glow { Glow }
 import ./props { Bowl, CameraProp, CardProp, LightProp, Table }
-import ./rays { Beams, EdgeRays, FillRays, GlareMarks, ShadowMarks, Sightlines }
+import ./rays { Beams, EdgeRays, FillRays, GlareMarks, ShadowMarks, Traces }
 
 pub view Stage() {
   var shows_beams = not studio.current.is_about_glare
-  var shows_sightlines = studio.current.is_about_glare
+  var shows_traces = studio.current.is_about_glare
   var shows_edge_rays = studio.current is :size | :distance
 
   <div class="ray-switches">
     <label><input type="checkbox" checked={edit @shows_beams}/>"Rays to the spot"</label>
-    <label><input type="checkbox" checked={edit @shows_sightlines}/>"Traces from the camera"</label>
+    <label><input type="checkbox" checked={edit @shows_traces}/>"Traces from the camera"</label>
     <label><input type="checkbox" checked={edit @shows_edge_rays}/>"Edge rays"</label>
     <span class="wide-only">"Drag anything with a dotted border."</span>
   </div>
@@ -48,7 +48,7 @@ pub view Stage() {
         if not studio.is_light_off {
           <ShadowMarks survey={studio.measured}/>
           <Probe spot={studio.reading.spot}/>
-          <Rays shows_beams={@shows_beams} shows_sightlines={@shows_sightlines}/>
+          <Rays shows_beams={@shows_beams} shows_traces={@shows_traces}/>
           if @shows_edge_rays { <EdgeRays tracer={studio.measured.meter.tracer}/> }
         }
         <Handles/>
@@ -57,13 +57,13 @@ pub view Stage() {
   </div>
 }
 
-view Rays(shows_beams: Bool, shows_sightlines: Bool) {
+view Rays(shows_beams: Bool, shows_traces: Bool) {
   if shows_beams {
     <Beams sight={studio.reading.sight}/>
     <FillRays meter={studio.measured.meter} spot={studio.reading.spot}/>
   }
-  if shows_sightlines { <Sightlines reflections={studio.measured.reflections}/> }
-  <GlareMarks reflections={studio.measured.reflections}/>
+  if shows_traces { <Traces traces={studio.measured.traces}/> }
+  <GlareMarks traces={studio.measured.traces}/>
 }
 
 // Marks where an example has its white card, or else its light.

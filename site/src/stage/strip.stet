@@ -12,7 +12,7 @@ const graph_height = 180.0
 
 // Over the graph there's a row for the spot's percentage, and then one for the zones' names.
 const top = -264
-const band_height = 56
+const cell_height = 56
 
 pub view Strip(readings: [Reading], probed: Reading, to_fill: [Point]) {
   live picker = spot_picker()
@@ -23,7 +23,7 @@ pub view Strip(readings: [Reading], probed: Reading, to_fill: [Point]) {
   <figure class="strip">
     <svg
       id="strip"
-      viewBox="{frame.left} {top} {frame.width} {band_height + 6 - top}"
+      viewBox="{frame.left} {top} {frame.width} {cell_height + 6 - top}"
       role="img"
       aria-label="Brightness along the table and the soup"
       on.pointerdown={@picker.begin(event)}
@@ -40,7 +40,7 @@ pub view Strip(readings: [Reading], probed: Reading, to_fill: [Point]) {
       <polygon class="area-fill" points={area(readings, @scale, it => it.brightness.total())}/>
       <polygon class="area-direct" points={area(readings, @scale, it => it.brightness.direct)}/>
       <LevelNames scale={@scale} spot={probed.spot}/>
-      <Band readings={readings}/>
+      <Cells readings={readings}/>
       <Cursor reading={probed} scale={@scale}/>
     </svg>
     <figcaption>
@@ -75,14 +75,14 @@ view LevelNames(scale: F64, spot: Point) {
   }
 }
 
-view Band(readings: [Reading]) {
-  <g class="band">
+view Cells(readings: [Reading]) {
+  <g class="cells">
     for i, reading in readings key i {
       <rect
         x={F64(reading.spot.x) - F64(spot_width) / 2.0}
         y="6"
         width={spot_width}
-        height={band_height}
+        height={cell_height}
         fill="hsl(38 45% {lightness(reading)}%)"
       />
     }
@@ -94,7 +94,7 @@ view Cursor(reading: Reading, scale: F64) {
   y = -scale * reading.brightness.total()
 
   <g class="cursor">
-    <line x1={x} x2={x} y1={y} y2={band_height + 6}/>
+    <line x1={x} x2={x} y1={y} y2={cell_height + 6}/>
     <circle cx={x} cy={y} r="6"/>
     <text x={x.clamp(-570, 570)} y={y - 13.0}>"{percent(reading.brightness.total())}%"</text>
   </g>
