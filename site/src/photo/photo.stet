@@ -97,7 +97,7 @@ fn paint_pieces_in_shot(pen: Pen, survey: Survey) {
     (Obstacle.back_of_light, "#17130f"),
   ] {
     pen.fill_style = color
-    for (start, length) in stretches(survey.traces, it => it.is_covered_by(obstacle)) {
+    for (start, length) in stretches(survey.traces, it => it.is_hidden_above_rim_by(obstacle)) {
       (top, bottom) = (past_soup(start), past_soup(start + length))
       pen.fill_rect(-300, top, 600, bottom - top)
     }

@@ -27,8 +27,9 @@ pub type Trace {
 pub fn Trace.is_glare(self) -> Bool { @outcome is :glare(_) }
 pub fn Trace.is_in_view(self) -> Bool { @outcome is not :hidden(_) }
 
-// Whether this is the first thing that the camera meets on its way to the spot.
-pub fn Trace.is_hidden_by(self, obstacle: Obstacle) -> Bool {
+// Whether this is the first thing that the camera meets on its way to the spot, even if the spot is
+// behind the rim anyway.
+pub fn Trace.first_meets(self, obstacle: Obstacle) -> Bool {
   @outcome is :hidden(hit) and hit.obstacle == obstacle
 }
 
@@ -37,11 +38,19 @@ pub spec fn clears_bowl(view: Ray) -> Bool {
   view.has_direction() and every edge in bowl.edges { misses(view, one_step, edge) }
 }
 
-// Whether the camera sees this in place of soup that the bowl leaves in view.
-pub fn Trace.is_covered_by(self, obstacle: Obstacle) -> Bool {
-  claim result == (@is_hidden_by(obstacle) and clears_bowl(@view))
+// Whether a card or the light hides this spot. Soup that's behind the rim doesn't count, even if a
+// piece is in front of the rim.
+pub fn Trace.is_hidden_above_rim(self) -> Bool {
+  claim result == (not @is_in_view() and clears_bowl(@view))
 
-  @is_hidden_by(obstacle) and bowl.edges.all(edge => @view.reach_within(one_step, edge) is none)
+  not @is_in_view() and bowl.edges.all(edge => @view.reach_within(one_step, edge) is none)
+}
+
+// Whether it's this piece that the camera sees in place of such a spot.
+pub fn Trace.is_hidden_above_rim_by(self, obstacle: Obstacle) -> Bool {
+  claim result == (@first_meets(obstacle) and clears_bowl(@view))
+
+  @first_meets(obstacle) and @is_hidden_above_rim()
 }
 
 // By the law of reflection, a ray leaves a level mirror as if it had come straight from the
@@ -88,7 +97,7 @@ pub fn Trace.new(tracer: Tracer, x: SoupX) -> Trace {
     == (result.view.has_direction() and camera_sees(tracer.set, result.spot))
 
   // The light is blamed only if its face is in the way.
-  claim if result.is_hidden_by(:back_of_light) and result.view.has_direction() {
+  claim if result.first_meets(:back_of_light) and result.view.has_direction() {
     not misses(result.view, one_step, tracer.set.light.face())
   }
 

@@ -138,7 +138,7 @@ pub fn Survey.is_light_in_shot(self) -> Bool {
     }
   }
 
-  @traces.any(it => it.is_covered_by(:back_of_light))
+  @traces.any(it => it.is_hidden_above_rim_by(:back_of_light))
 }
 
 pub fn Survey.soup_percent(self) -> Int { @average_percent(reading => reading.is_on_soup()) }

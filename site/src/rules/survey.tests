@@ -32,7 +32,7 @@ test "from the light's own height, the glare is half as wide as the light" {
 
 fn hidden_by_light(light: Light, camera: Point) -> List<Int> {
   traces = Survey(Scene { light, camera }).traces
-  traces.filter(it => it.is_hidden_by(:back_of_light)).map(it => it.spot.x)
+  traces.filter(it => it.first_meets(:back_of_light)).map(it => it.spot.x)
 }
 
 test "the light hides the spots that are behind it, as the camera sees them" {

@@ -28,7 +28,7 @@ pub fn Figures.new(set: Scene) -> Figures {
   // The picture has no band while the checklist says that no soup is hidden.
   claim if result.hidden == 0 {
     every trace in Survey(set).traces {
-      every obstacle: Obstacle { not trace.is_covered_by(obstacle) }
+      every obstacle: Obstacle { not trace.is_hidden_above_rim_by(obstacle) }
     }
   }
 
@@ -43,7 +43,7 @@ pub fn Figures.new(set: Scene) -> Figures {
     glare: now.glare_width(),
     soup: now.soup_percent(),
     shadow: if bare.width_of(:shadow) == 0 { none } else { now.percent_in_shadow_of(bare) },
-    hidden: hidden_width(now, bare),
+    hidden: hidden_width(now),
   }
 }
 
@@ -55,15 +55,20 @@ spec fn is_shot_clear(now: Survey, cardless: Scene) -> Bool {
   }
 }
 
-// Soup that's behind the rim doesn't count, even if a card or the light is in front of the rim.
-fn hidden_width(now: Survey, bare: Survey) -> Int {
-  claim (result == 0) == is_shot_clear(now, bare.set())
+fn hidden_width(now: Survey) -> Int {
+  spec cardless = Scene { ..now.set(), white_card: none, black_card: none }
+  claim (result == 0) == is_shot_clear(now, cardless)
 
   prove every trace in now.traces {
     trace.is_in_view() == (trace.view.has_direction() and camera_sees(now.set(), trace.spot))
   }
 
-  spot_width * now.traces.count(trace => {
-    not trace.is_in_view() and bare.meter.tracer.first_hit(trace.view, one_step) is none
-  })
+  prove every trace in now.traces {
+    trace.is_hidden_above_rim()
+      == (not trace.is_in_view()
+        and trace.view.has_direction()
+        and is_clear(cardless, trace.view, one_step))
+  }
+
+  spot_width * now.traces.count(it => it.is_hidden_above_rim())
 }

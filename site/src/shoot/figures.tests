@@ -36,7 +36,7 @@ test "a card hides only soup that the rim left in view" {
 
 test "a card that's in front of nothing but the rim leaves the shot clear" {
   set = Scene { ..low_camera, white_card: upright(-300, 120) }
-  expect Survey(set).traces.any(it => it.is_hidden_by(:card(:white)))
+  expect Survey(set).traces.any(it => it.first_meets(:card(:white)))
   expect Figures(set).hidden == 0
 }
 
@@ -51,7 +51,7 @@ test "a card covers just the spots that are counted as hidden" {
   for (x, count) in [(-300, 0), (-250, 22)] {
     var set = low_camera
     set.set_card(shade, upright(x, 120))
-    covered = Survey(set).traces.filter(it => it.is_covered_by(:card(shade)))
+    covered = Survey(set).traces.filter(it => it.is_hidden_above_rim_by(:card(shade)))
     expect covered.map(it => it.spot.x) == List.filled_by(count, i => -95 + 5 * i)
     expect Figures(set).hidden == 5 * count
   }
@@ -61,8 +61,8 @@ test "the light covers just the spots that are counted as hidden" {
   for (center, count) in [(Point(290, 280), 0), (Point(280, 290), 11)] {
     set = Scene { ..Brief.noon_sun.opening(), light: Light { center, size: 60 } }
     now = Survey(set)
-    expect now.traces.any(it => it.spot.x == 110 and it.is_hidden_by(:back_of_light))
-    covered = now.traces.filter(it => it.is_covered_by(:back_of_light))
+    expect now.traces.any(it => it.spot.x == 110 and it.first_meets(:back_of_light))
+    covered = now.traces.filter(it => it.is_hidden_above_rim_by(:back_of_light))
     expect covered.map(it => it.spot.x) == List.filled_by(count, i => 55 + 5 * i)
     expect Figures(set).hidden == 5 * count and now.is_light_in_shot() == (count > 0)
   }
