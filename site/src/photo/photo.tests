@@ -176,11 +176,16 @@ fn is_behind_round_bowl(beam: Beam, light: Light) -> Bool {
 }
 
 fn is_out_of_reach(reading: survey.Reading, light: Light) -> Bool {
-  reading.sight.beams.all(beam => match beam.stop?.obstacle {
-    some(:bowl) => reading.is_on_soup() or is_behind_round_bowl(beam, light)
-    some(_) => true
-    none => false
+  reading.sight.beams.all(beam => match beam.fate {
+    :blocked(hit) if hit.obstacle == :bowl =>
+      reading.is_on_soup() or is_behind_round_bowl(beam, light)
+    :blocked(_) | :never_leaves => true
+    :arrives => false
   })
+}
+
+fn obstacle_of(beam: Beam) -> Obstacle? {
+  if beam.fate is :blocked(hit) { hit.obstacle } else { none }
 }
 
 test "down its middle, the picture is dark wherever no light can reach, whatever is in the way" {
@@ -207,7 +212,7 @@ test "down its middle, the picture is dark wherever no light can reach, whatever
   var dark = Map<(Bool, Bool, Bool), List<Int>>()
   for i in 1..readings.size - 1 {
     if not readings[i - 1..i + 2].all(it => is_out_of_reach(it, light)) { continue }
-    stops = readings[i].sight.beams.filter_map(beam => beam.stop?.obstacle)
+    stops = readings[i].sight.beams.filter_map(beam => obstacle_of(beam))
     kind = (readings[i].is_on_soup(), stops.has(:bowl), stops.has(:card(:black)))
     dark.get_or_insert(kind, []).push(readings[i].spot.x)
   }

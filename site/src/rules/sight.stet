@@ -4,14 +4,26 @@ import ./scene { Card, Scene, Shade, sample_count }
 import ./tracer { Hit, Tracer, is_clear, passes_nothing }
 import ./vector { Vector }
 
-// The light that leaves one sample for one spot, and whatever stops it on the way.
-pub data Beam { sample: Point, spot: Point, stop: Hit? }
+// The light that leaves one sample for one spot, and what becomes of it.
+pub data Beam { sample: Point, spot: Point, fate: Fate }
 
-pub fn Beam.arrives(self) -> Bool { @stop is none }
+pub type Fate =
+  | arrives
+  | blocked(Hit)
+  | never_leaves  // The spot is behind the light, which shines only forward.
 
-pub fn Beam.end(self) -> Vector {
-  Vector.along(Ray.between(@sample, @spot), @stop?.reach else one_step)
+pub fn Beam.arrives(self) -> Bool { @fate is :arrives }
+
+// How far it gets, where one step is all the way.
+pub fn Beam.reach(self) -> Reach {
+  match @fate {
+    :arrives => one_step
+    :blocked(hit) => hit.reach
+    :never_leaves => Reach { top: 0, bottom: 1 }
+  }
 }
+
+pub fn Beam.end(self) -> Vector { Vector.along(Ray.between(@sample, @spot), @reach()) }
 
 pub type Sight {
   pub readonly beams: List<Beam>,
@@ -48,7 +60,7 @@ pub fn Sight.new(tracer: Tracer, spot: Point) -> Sight {
 
   // A beam that's stopped hasn't gone through anything first.
   claim every beam in result.beams {
-    passes_nothing(tracer.set, Ray.between(beam.sample, spot), beam.stop?.reach else one_step)
+    passes_nothing(tracer.set, Ray.between(beam.sample, spot), beam.reach())
   }
 
   // No light gets under a card that looks as if it stands on the table.
@@ -62,7 +74,7 @@ pub fn Sight.new(tracer: Tracer, spot: Point) -> Sight {
     standing_card_blocks(tracer.set, shade, beam.sample, spot)
   }
 
-  beams = tracer.samples.map(sample => Beam { sample, spot, stop: stop_of(tracer, sample, spot) })
+  beams = tracer.samples.map(sample => Beam { sample, spot, fate: fate_of(tracer, sample, spot) })
 
   visible = beams.count(beam => beam.arrives())
   blocked = beams.count(beam => not beam.arrives())
@@ -86,12 +98,10 @@ proof fn standing_card_blocks(set: Scene, shade: Shade, sample: Point, spot: Poi
   if set.card(shade) is some(card) { geometry.a_wall_is_met(card.face(), sample, spot) }
 }
 
-fn stop_of(tracer: Tracer, sample: Point, spot: Point) -> Hit? {
-  if not tracer.set.light.faces(spot) {
-    return Hit { reach: Reach { top: 0, bottom: 1 }, obstacle: :back_of_light }
-  }
-
-  tracer.first_hit(Ray.between(sample, spot), one_step)
+fn fate_of(tracer: Tracer, sample: Point, spot: Point) -> Fate {
+  if not tracer.set.light.faces(spot) { return :never_leaves }
+  hit = tracer.first_hit(Ray.between(sample, spot), one_step) else return :arrives
+  :blocked(hit)
 }
 
 // What's behind the light is dark, but it isn't in anything's shadow.

@@ -26,7 +26,8 @@ test "either card hides the half of the light that it covers" {
   shade = each(scene.Shade.white, scene.Shade.black)
   set.set_card(shade, Card { center: Point(100, 300), tilt: 90, length: 200 })
   expect counts(set, bowl.middle) == (12, 12, :soft_edge)
-  expect Sight(Tracer(set), bowl.middle).beams[23].stop?.obstacle == :card(shade)
+  expect Sight(Tracer(set), bowl.middle).beams[23].fate is :blocked(hit)
+    and hit.obstacle == :card(shade)
 }
 
 test "a beam ends at the first thing in its way" {
@@ -45,7 +46,7 @@ test "light can't get under the bowl through a corner of its outline" {
 test "no beam is drawn past anything solid" (set: Scene, spot: Point) {
   cards = scene.Shade.all.filter_map(shade => set.card(shade)).map(card => card.face())
   for beam in Sight(Tracer(set), spot).beams {
-    end = beam.stop?.reach else one_step
+    end = beam.reach()
     for solid in cards + bowl.edges {
       if Ray.between(beam.sample, spot).reach_to(solid) is some(reach) {
         expect end.is_within(reach)

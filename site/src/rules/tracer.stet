@@ -3,6 +3,7 @@ import ./bowl
 import ./geometry { Point, Ray, Reach, Segment, misses, one_step, stops_by }
 import ./scene { Scene, Shade, sample_count }
 
+// The light's back is only ever in the camera's way. It stops no other ray.
 pub type Obstacle = bowl | card(Shade) | back_of_light
 pub data Hit { reach: Reach, obstacle: Obstacle }
 
